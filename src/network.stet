@@ -1,0 +1,128 @@
+// What is joined to what in a plant, and where water can go. Nothing here knows where things are.
+
+// A pipe is all the pipework between valves, with its branches, so it has one pressure throughout.
+pub type Pipe = Size
+
+// What's stamped on a piece of equipment, such as "V7". No two in a plant have the same label.
+pub type Label = Text
+
+// A valve between two pipes. A hand valve passes water both ways while it's open. A one-way valve
+// has no handle, and always passes water from `from` to `to`.
+pub data Link { label: Label, from: Pipe, to: Pipe, is_one_way: Bool = false }
+
+// A pump can be stopped. Any other source is always on.
+pub data Source { label: Label, pipe: Pipe, is_pump: Bool = false }
+
+pub data Outlet { label: Label, pipe: Pipe }
+
+// The labels of the valves and drains that are open, and of the pumps that are running.
+pub type Lineup = Set<Label>
+
+pub data Network {
+  hose: Pipe,
+  links: List<Link> = [],
+  sources: List<Source> = [],
+  drains: List<Outlet> = [],
+  machines: List<Outlet> = [],
+  usual_lineup: Lineup = Set(),
+}
+
+pub type Way = downstream | upstream
+
+// For each pipe that a search has reached, the pipes that it went through to get there.
+pub type Routes = Map<Pipe, List<Pipe>>
+
+// Whether water can pass straight from one pipe into the other.
+pub spec fn Network.flows(self, open: Lineup, from: Pipe, to: Pipe) -> Bool {
+  any link in @links {
+    if link.is_one_way {
+      link.from == from and link.to == to
+    } else {
+      open.has(link.label)
+        and ((link.from == from and link.to == to) or (link.from == to and link.to == from))
+    }
+  }
+}
+
+pub spec fn Network.is_step(self, open: Lineup, way: Way, from: Pipe, to: Pipe) -> Bool {
+  if way is :downstream { @flows(open, from, to) } else { @flows(open, to, from) }
+}
+
+// Whether this is an unbroken list of pipes, each of which leads to the next.
+pub spec fn Network.is_route(self, open: Lineup, way: Way, route: [Pipe]) -> Bool {
+  route.size > 0 and every i in 1..route.size { @is_step(open, way, route[i - 1], route[i]) }
+}
+
+// Returns the pipe on this valve's far side, if it lets a search pass from `pipe`.
+pub fn Link.beyond(self, open: Lineup, way: Way, pipe: Pipe) -> Pipe? {
+  (near, far) = if way is :downstream { (@from, @to) } else { (@to, @from) }
+  if pipe == near and (@is_one_way or open.has(@label)) { return far }
+  if pipe == far and not @is_one_way and open.has(@label) { return near }
+  none
+}
+
+// Returns every pipe that can be reached from `starts`, nearest first, with a shortest route to it.
+pub fn Network.routes(self, open: Lineup, way: Way, starts: [Pipe]) -> Routes {
+  // Every route that's found is real.
+  claim every pipe, route in result {
+    @is_route(open, way, route) and starts.has(route[0]) and route[route.size - 1] == pipe
+  }
+
+  // No route is missed.
+  claim every start in starts { result.has(start) }
+  claim every route: [Pipe] {
+    if @is_route(open, way, route) and starts.has(route[0]) { result.has(route[route.size - 1]) }
+  }
+
+  var found: Routes = Map()
+  for start in starts { found[start] = [start] }
+
+  var searched = 0
+  while searched < found.size {
+    invariant every i in 0..searched { covers(found, @links, open, way, found.key_at(i)) }
+
+    pipe = found.key_at(searched)
+    for at, link in @links {
+      invariant searched < found.size and found.key_at(searched) == pipe
+      invariant every i in 0..searched { covers(found, @links, open, way, found.key_at(i)) }
+      invariant covers(found, @links[..at], open, way, pipe)
+
+      if link.beyond(open, way, pipe) is some(next) and not found.has(next) {
+        found[next] = found[pipe] + [next]
+      }
+    }
+
+    searched += 1
+  }
+
+  prove every route: [Pipe] {
+    if @is_route(open, way, route) and found.has(route[0]) { found.has(route[route.size - 1]) }
+  } by {
+    stays_inside(self, open, way, found, route, route.size - 1)
+  }
+
+  found
+}
+
+// Whether `found` has every pipe that these valves let a search reach from `pipe`.
+spec fn covers(found: Routes, links: [Link], open: Lineup, way: Way, pipe: Pipe) -> Bool {
+  every link in links {
+    if link.beyond(open, way, pipe) is some(next) { found.has(next) }
+  }
+}
+
+proof fn stays_inside(
+  network: Network,
+  open: Lineup,
+  way: Way,
+  found: Routes,
+  route: [Pipe],
+  at: Int,
+) {
+  require every pipe, _ in found { covers(found, network.links, open, way, pipe) }
+  require network.is_route(open, way, route) and found.has(route[0]) and 0 <= at < route.size
+
+  claim found.has(route[at])
+
+  if at > 0 { stays_inside(network, open, way, found, route, at - 1) }
+}

@@ -1,0 +1,33 @@
+// 0 ─V1─ 1 ─C1►─ 2, with V2 straight from 0 to 2.
+fn triangle() -> Network {
+  Network {
+    hose: 1,
+    links: [
+      Link { label: "V1", from: 0, to: 1 },
+      Link { label: "C1", from: 1, to: 2, is_one_way: true },
+      Link { label: "V2", from: 0, to: 2 },
+    ],
+  }
+}
+
+fn routes_in_triangle(open: [Label], way: Way, start: Pipe) -> List<List<Pipe>> {
+  triangle().routes(Set.of(open), way, [start]).values()
+}
+
+test "a shut valve stops water" { expect routes_in_triangle([], :downstream, 0) == [[0]] }
+
+test "an open valve passes water both ways" {
+  expect routes_in_triangle(["V2"], :downstream, 0) == [[0], [0, 2]]
+  expect routes_in_triangle(["V2"], :downstream, 2) == [[2], [2, 0]]
+}
+
+test "a one-way valve passes water only forward" {
+  expect routes_in_triangle([], :downstream, 1) == [[1], [1, 2]]
+  expect routes_in_triangle(["C1"], :downstream, 2) == [[2]]
+  expect routes_in_triangle([], :upstream, 2) == [[2], [2, 1]]
+  expect routes_in_triangle([], :upstream, 1) == [[1]]
+}
+
+test "the shorter way round a loop is found" {
+  expect routes_in_triangle(["V1", "V2"], :downstream, 0) == [[0], [0, 1], [0, 2]]
+}
