@@ -13,6 +13,8 @@ pub data Link { label: Label, from: Pipe, to: Pipe, is_one_way: Bool = false }
 // A pump can be stopped. Any other source is always on.
 pub data Source { label: Label, pipe: Pipe, is_pump: Bool = false }
 
+pub fn Source.is_on(self, open: Lineup) -> Bool { not @is_pump or open.has(@label) }
+
 pub data Outlet { label: Label, pipe: Pipe }
 
 // The labels of the valves and drains that are open, and of the pumps that are running.
@@ -51,6 +53,12 @@ pub spec fn Network.is_step(self, open: Lineup, way: Way, from: Pipe, to: Pipe) 
 // Whether this is an unbroken list of pipes, each of which leads to the next.
 pub spec fn Network.is_route(self, open: Lineup, way: Way, route: [Pipe]) -> Bool {
   route.size > 0 and every i in 1..route.size { @is_step(open, way, route[i - 1], route[i]) }
+}
+
+pub spec fn Network.has_route(self, open: Lineup, way: Way, from: Pipe, to: Pipe) -> Bool {
+  any route: [Pipe] {
+    @is_route(open, way, route) and route[0] == from and route[route.size - 1] == to
+  }
 }
 
 // Returns the pipe on this valve's far side, if it lets a search pass from `pipe`.
@@ -102,6 +110,14 @@ pub fn Network.routes(self, open: Lineup, way: Way, starts: [Pipe]) -> Routes {
   }
 
   found
+}
+
+pub fn Network.reached(self, open: Lineup, way: Way, starts: [Pipe]) -> Set<Pipe> {
+  claim every pipe: Pipe {
+    result.has(pipe) == any start in starts { @has_route(open, way, start, pipe) }
+  }
+
+  Set.of(@routes(open, way, starts).keys())
 }
 
 // Whether `found` has every pipe that these valves let a search reach from `pipe`.

@@ -1,0 +1,113 @@
+// Which pipes hold pressure, and how that changes as valves, drains and pumps are worked.
+import ./network { Label, Lineup, Network, Pipe }
+
+// Opens or shuts a valve or a drain, or starts or stops a pump.
+pub data Move { label: Label, opens: Bool }
+
+pub fn Move.open(label: Str) -> Move { Move { label, opens: true } }
+pub fn Move.shut(label: Str) -> Move { Move { label, opens: false } }
+
+pub type Water {
+  pub readonly network: Network,
+  pub readonly open: Lineup,
+  pub readonly pressurized: Set<Pipe>,
+}
+  // Whatever a source can reach is under pressure, even if a drain is open there.
+  claim every pipe: Pipe {
+    if is_fed(@network, @open, pipe) { @pressurized.has(pipe) }
+  }
+
+pub spec fn is_fed(network: Network, open: Lineup, pipe: Pipe) -> Bool {
+  any source in network.sources {
+    (not source.is_pump or open.has(source.label))
+      and network.has_route(open, :downstream, source.pipe, pipe)
+  }
+}
+
+// A drain that a source is still feeding stays at full pressure, so it relieves nothing.
+pub spec fn is_drained(network: Network, open: Lineup, pipe: Pipe) -> Bool {
+  any drain in network.drains {
+    open.has(drain.label)
+      and not is_fed(network, open, drain.pipe)
+      and network.has_route(open, :upstream, drain.pipe, pipe)
+  }
+}
+
+// The plant as it usually runs.
+pub fn Water.new(network: Network) -> Water {
+  open = network.usual_lineup
+  Water { network, open, pressurized: settle(network, open, Set()) }
+}
+
+pub fn Water.apply(edit self, move: Move) {
+  claim identical(@network, old @network)
+  claim every label: Label {
+    @open.has(label) == if label == move.label { move.opens } else { (old @open).has(label) }
+  }
+
+  // Pressure stays until it's drained.
+  claim every pipe in old @pressurized {
+    @pressurized.has(pipe) or is_drained(@network, @open, pipe)
+  }
+
+  // Draining a pipe that's cut off does release its pressure.
+  claim every pipe in @pressurized {
+    is_fed(@network, @open, pipe) or not is_drained(@network, @open, pipe)
+  }
+
+  if move.opens { @open.add(move.label) } else { @open.swap_remove(move.label) }
+  @pressurized = settle(@network, @open, @pressurized)
+}
+
+pub fn Water.after(self, moves: [Move]) -> Water {
+  var later = self
+  for move in moves { later.apply(move) }
+  later
+}
+
+// The pipes that a source can reach now.
+pub fn Water.fed(self) -> Set<Pipe> { fed_pipes(@network, @open) }
+
+// The machines that no source can reach now.
+pub fn Water.dry_machines(self) -> List<Label> {
+  fed = @fed()
+  @network.machines.filter(machine => not fed.has(machine.pipe)).map(machine => machine.label)
+}
+
+pub fn Water.is_hose_safe(self) -> Bool {
+  claim if result { not is_fed(@network, @open, @network.hose) }
+
+  not @pressurized.has(@network.hose)
+}
+
+// Trapped pressure spreads before it drains, so a surge can lodge behind a one-way valve.
+fn settle(network: Network, open: Lineup, held: Set<Pipe>) -> Set<Pipe> {
+  claim every pipe: Pipe {
+    if is_fed(network, open, pipe) { result.has(pipe) }
+  }
+
+  claim every pipe in held { result.has(pipe) or is_drained(network, open, pipe) }
+  claim every pipe in result {
+    is_fed(network, open, pipe) or not is_drained(network, open, pipe)
+  }
+
+  fed = fed_pipes(network, open)
+  spread = network.reached(open, :downstream, held.keys())
+  spread.difference(drained_pipes(network, open, fed)).union(fed)
+}
+
+fn fed_pipes(network: Network, open: Lineup) -> Set<Pipe> {
+  claim every pipe: Pipe { result.has(pipe) == is_fed(network, open, pipe) }
+
+  running = network.sources.filter(source => source.is_on(open))
+  network.reached(open, :downstream, running.map(source => source.pipe))
+}
+
+fn drained_pipes(network: Network, open: Lineup, fed: Set<Pipe>) -> Set<Pipe> {
+  proved require every pipe: Pipe { fed.has(pipe) == is_fed(network, open, pipe) }
+
+  claim every pipe: Pipe { result.has(pipe) == is_drained(network, open, pipe) }
+
+  working = network.drains.filter(drain => open.has(drain.label) and not fed.has(drain.pipe))
+  network.reached(open, :upstream, working.map(drain => drain.pipe))
+}
