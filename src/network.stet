@@ -142,3 +142,25 @@ proof fn stays_inside(
 
   if at > 0 { stays_inside(network, open, way, found, route, at - 1) }
 }
+
+// A search against the flow finds the same routes as a search with it.
+pub proof fn routes_reverse(network: Network, open: Lineup, from: Pipe, to: Pipe) {
+  claim network.has_route(open, :downstream, from, to)
+    == network.has_route(open, :upstream, to, from)
+
+  prove every route: [Pipe] {
+    if network.is_route(open, :downstream, route) {
+      network.has_route(open, :upstream, route[route.size - 1], route[0])
+    }
+  } by {
+    prove network.is_route(open, :upstream, route.reversed())
+  }
+
+  prove every route: [Pipe] {
+    if network.is_route(open, :upstream, route) {
+      network.has_route(open, :downstream, route[route.size - 1], route[0])
+    }
+  } by {
+    prove network.is_route(open, :downstream, route.reversed())
+  }
+}

@@ -1,0 +1,67 @@
+// Whether the hose is safe to disconnect, and if not, where its pressure comes from.
+import ./network { Label, Pipe, routes_reverse }
+import ./water { Water, is_fed }
+
+pub type Cause = source(Label) | trapped
+
+// `route` begins with the hose's own pipe, and goes against the flow to the cause.
+pub data Hazard { cause: Cause, route: List<Pipe> }
+
+// Returns the shortest route to each source that can reach the hose. If there's none and the hose
+// holds pressure anyway, it returns the route to the far end of the water that's trapped behind it.
+pub fn hazards(water: Water) -> List<Hazard> {
+  spec network = water.network
+
+  claim result.is_empty() == not water.pressurized.has(network.hose)
+  claim if is_fed(network, water.open, network.hose) { not result.is_empty() }
+  claim every hazard in result { explains(water, hazard) }
+
+  // No source is left out.
+  claim every source in network.sources {
+    if source.is_on(water.open)
+        and network.has_route(water.open, :downstream, source.pipe, network.hose) {
+      any hazard in result { hazard.cause is :source(label) and label == source.label }
+    }
+  }
+
+  if water.is_hose_safe() { return [] }
+
+  routes = water.network.routes(water.open, :upstream, [water.network.hose])
+  prove every source in network.sources {
+    routes.has(source.pipe) == network.has_route(water.open, :downstream, source.pipe, network.hose)
+  } by {
+    routes_reverse(network, water.open, source.pipe, network.hose)
+  }
+
+  feeding =
+    water.network.sources.filter(source => source.is_on(water.open) and routes.has(source.pipe))
+  if not feeding.is_empty() {
+    return feeding.map(source => Hazard {
+      cause: :source(source.label),
+      route: routes[source.pipe],
+    })
+  }
+
+  var farthest = water.network.hose
+  for pipe, _ in routes {
+    if water.pressurized.has(pipe) { farthest = pipe }
+  }
+
+  [Hazard { cause: :trapped, route: routes[farthest] }]
+}
+
+// Whether the hazard's route is unbroken, and really leads from the hose to what it blames.
+spec fn explains(water: Water, hazard: Hazard) -> Bool {
+  end = hazard.route.last() else return false
+  ends_at_cause = match hazard.cause {
+    :source(label) => any source in water.network.sources {
+      source.label == label and source.pipe == end and (not source.is_pump or water.open.has(label))
+    }
+    :trapped =>
+      water.pressurized.has(end) and not is_fed(water.network, water.open, water.network.hose)
+  }
+
+  water.network.is_route(water.open, :upstream, hazard.route)
+    and hazard.route[0] == water.network.hose
+    and ends_at_cause
+}
