@@ -1,0 +1,75 @@
+// The textbook way to make a hose safe: shut the nearest valves all round it, and open a drain.
+import ./network { Label, Network, Pipe }
+import ./water { Move, Water }
+
+// Returns moves that make the hose safe whatever was done before them, so some may change nothing.
+// They take water only from machines that would lose it however the hose was cut off. Returns none
+// if the nearest route to each drain would cost more machines than that, or can't be cut off.
+pub fn find(network: Network) -> List<Move>? {
+  claim if result is some(moves) { Water.new(network).after(moves).is_hose_safe() }
+
+  start = Water.new(network)
+  unavoidable = start.after(try cut_off(network, [network.hose])).dry_machines()
+  every_valve = Set.of(network.links.map(link => link.label))
+  ways_out = network.routes(every_valve, :downstream, [network.hose])
+  for pipe, route in ways_out {
+    drain = network.drains.first_where(drain => drain.pipe == pipe) else continue
+    shut = cut_off(network, route) else continue
+    moves = shut + open_between(network, route) + [Move.open(drain.label)]
+    end = start.after(moves)
+    if end.is_hose_safe() and end.dry_machines() == unavoidable { return moves }
+  }
+
+  none
+}
+
+// Nothing can stop a one-way valve, so whatever feeds these pipes through one is cut off with them.
+fn cut_off(network: Network, pipes: [Pipe]) -> List<Move>? {
+  section = network.reached(Set(), :upstream, pipes)
+  sources = network.sources.filter(source => section.has(source.pipe))
+  if sources.any(source => not source.is_pump) { return none }
+
+  boundary = network.links.filter(
+    link => not link.is_one_way and section.has(link.from) != section.has(link.to)
+  )
+  sources.map(pump => Move.shut(pump.label)) + boundary.map(valve => Move.shut(valve.label))
+}
+
+fn open_between(network: Network, pipes: [Pipe]) -> List<Move> {
+  inner = network.links.filter(
+    link => not link.is_one_way and pipes.has(link.from) and pipes.has(link.to)
+  )
+  inner.map(valve => Move.open(valve.label))
+}
+
+// Returns the steps of `plan` that are needed to get from this state to a safe hose.
+pub fn remaining(water: Water, plan: [Move]) -> List<Move> {
+  if water.is_hose_safe() { return [] }
+  without(plan, needless(water, plan, plan.map(move => move.label)))
+}
+
+// Returns candidates that could all have been left alone: if `moves` are made again without them,
+// the hose still ends up safe. Where either of two would do, it returns the earlier.
+pub fn needless(start: Water, moves: [Move], candidates: [Label]) -> List<Label> {
+  claim result.is_empty() or is_safe_without(start, moves, result)
+
+  var found = List<Label>()
+  loop {
+    // A shut valve can be in the way of a drain, so leaving one out may free an earlier candidate.
+    size_before = found.size
+    for label in candidates {
+      more = found + [label]
+      if not found.has(label) and is_safe_without(start, moves, more) { found = more }
+    }
+
+    if found.size == size_before { return found }
+  }
+}
+
+pub fn is_safe_without(start: Water, moves: [Move], labels: [Label]) -> Bool {
+  start.after(without(moves, labels)).is_hose_safe()
+}
+
+fn without(moves: [Move], labels: [Label]) -> List<Move> {
+  moves.filter(move => not labels.has(move.label))
+}
