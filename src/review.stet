@@ -1,0 +1,59 @@
+// The instructor's judgment of a job, when the trainee declares the hose ready.
+import ./job { Job }
+import ./network { Label }
+import ./plan
+import ./verdict { Hazard }
+import ./water { Move, Water, is_fed }
+
+pub data Review {
+  hazards: List<Hazard>,
+  // What would make the hose safe from here.
+  still_to_do: List<Move>,
+  // Valves and pumps that she has shut, and that the job didn't need.
+  needlessly_shut: List<Label>,
+  // Machines that have lost their water, and that the textbook plan keeps supplied.
+  needlessly_dry: List<Label>,
+  // Valves and pumps with no tag, any one of which would put pressure on the hose again.
+  untagged: List<Label>,
+}
+
+pub type Grade = dangerous | untidy | faultless
+
+pub fn Review.of(job: Job, textbook: [Move]) -> Review {
+  claim result.hazards == verdict.hazards(job.water)
+  claim (result.grade() is :dangerous) == job.water.pressurized.has(job.water.network.hose)
+  claim if is_fed(job.water.network, job.water.open, job.water.network.hose) {
+    result.grade() is :dangerous
+  }
+
+  start = Water.new(job.water.network)
+  still_to_do = plan.remaining(job.water, textbook)
+  unavoidable = start.after(textbook).dry_machines()
+
+  // Where she has shut two valves in a row, blame the one that the textbook doesn't use.
+  shut =
+    start.open.difference(job.water.open).keys().sorted_by(label => textbook.has(Move.shut(label)))
+  Review {
+    hazards: verdict.hazards(job.water),
+    still_to_do,
+    needlessly_shut: plan.needless(start, job.moves + still_to_do, shut),
+    needlessly_dry: job.water.dry_machines().filter(machine => not unavoidable.has(machine)),
+    untagged: untagged(job),
+  }
+}
+
+pub fn Review.grade(self) -> Grade {
+  if not @hazards.is_empty() { return :dangerous }
+  is_tidy = @needlessly_shut.is_empty() and @needlessly_dry.is_empty() and @untagged.is_empty()
+  if is_tidy { :faultless } else { :untidy }
+}
+
+fn untagged(job: Job) -> List<Label> {
+  if not job.water.is_hose_safe() { return [] }
+
+  network = job.water.network
+  labels = network.links.map(link => link.label) + network.sources.map(source => source.label)
+  labels.filter(
+    label => not job.tags.has(label) and not job.water.after([Move.open(label)]).is_hose_safe()
+  )
+}

@@ -1,0 +1,74 @@
+import ./network { Link, Network }
+import ./samples { Tangle, moves, two_source_line }
+
+fn job_after(network: Network, steps: [Move]) -> Job {
+  var job = Job.new(network)
+  for move in steps {
+    if job.water.open.has(move.label) != move.opens { job.turn(move.label) }
+  }
+
+  job
+}
+
+fn review_of(text: Str, tags: Str = "", network: Network = two_source_line()) -> Review {
+  var job = job_after(network, moves(text))
+  for label in tags.words() { job.toggle_tag(label) }
+  Review.of(job, plan.find(network) else panic("each sample has a plan"))
+}
+
+test "the nearest valves, tagged, and a drain make a faultless job" {
+  expect review_of("-V2 -V3 +D2", "V2 V3").grade() == :faultless
+}
+
+test "a valve that was shut to try it and then opened again isn't held against her" {
+  expect review_of("-V1 -V2 +V1 -V3 +D2", "V2 V3").grade() == :faultless
+}
+
+test "a missing tag is a fault, but the hose is safe" {
+  review = review_of("-V2 -V3 +D2", "V3")
+  expect review.grade() == :untidy and review.untagged == ["V2"]
+}
+
+test "a valve that was already shut needs a tag too" {
+  var network = two_source_line()
+  network.links.push(Link { label: "V9", from: 0, to: 3 })
+  expect review_of("-V2 -V3 +D2", "V2 V3", network).untagged == ["V9"]
+}
+
+test "shutting everything is safe, and all that wasn't needed is listed" {
+  review = review_of("-V3 -V2 -V1 -P1 +D2")
+  expect review.grade() == :untidy
+  expect review.needlessly_shut == ["V1", "P1"] and review.needlessly_dry == ["E1", "E2"]
+}
+
+test "a far valve that does the job isn't needless, but the machine that it starves is listed" {
+  review = review_of("-V1 -V3 +D2", "V1 V3")
+  expect review.grade() == :untidy
+  expect review.needlessly_shut.is_empty() and review.needlessly_dry == ["E1"]
+}
+
+test "a valve that only kept the drain from being fed was needed" {
+  network = Network { ..two_source_line(), hose: 2 }
+  expect review_of("-V2 -V3 +D2 -D2", "V2", network).needlessly_shut.is_empty()
+  expect review_of("-V2 -V3 +D1", "V2", network).needlessly_shut == ["V3"]
+}
+
+test "a dangerous job is told what's left to do, and what was needless even so" {
+  review = review_of("-V1 -V2")
+  expect review.grade() == :dangerous
+  expect review.still_to_do == moves("-V3 +D2") and review.needlessly_shut == ["V1"]
+}
+
+test "the job is safe without all that's called needless, and needs the rest" (tangle: Tangle) {
+  network = tangle.network()
+  textbook = plan.find(network) else return
+  job = job_after(network, tangle.moves())
+  review = Review.of(job, textbook)
+  kept = (job.moves + review.still_to_do).filter(move => not review.needlessly_shut.has(move.label))
+  expect job_after(network, kept).water.is_hose_safe()
+
+  for label in network.usual_lineup {
+    if job.water.open.has(label) or review.needlessly_shut.has(label) { continue }
+    expect not job_after(network, kept.filter(move => move.label != label)).water.is_hose_safe()
+  }
+}
