@@ -1,0 +1,66 @@
+// A whole exercise: a pump house, its outdated drawing and the textbook answer.
+import random { Rng }
+import ./alterations { Trap }
+import ./building { Building }
+import ./design
+import ./fitter { Fitter, NoRoom }
+import ./layout { Layout }
+import ./piping { Piping }
+import ./plan
+import ./water { Move, Water }
+
+pub table Level | rooms_across: Size | rooms_down: Size | machines: Size | ties: Size
+    | traps: Size {
+  apprentice | 3 | 2 | 2 | 0 | 1
+  mechanic   | 3 | 3 | 3 | 1 | 2
+  master     | 4 | 3 | 4 | 3 | 3
+}
+
+pub type Plant {
+  pub readonly level: Level,
+  pub readonly number: u32,
+  pub readonly building: Building,
+  pub readonly actual: Layout,
+  pub readonly drawing: Layout,
+  // What the drawing gets wrong, in a sentence for each alteration.
+  pub readonly corrections: List<Text>,
+  pub readonly textbook: List<Move>,
+}
+
+// The same level and number always give the same plant.
+pub fn Plant.generate(level: Level, number: u32) -> Plant {
+  var rng = random.stream(number, Int(level))
+
+  // The traps are chosen once, or those that are easiest to fit would come up most. They're set in
+  // the order of their type, so that none removes a valve that another has added.
+  traps = rng.sample(Trap.all, level.traps).sorted_by(trap => Int(trap))
+  loop {
+    return attempt(level, number, traps, random.new(rng.next())) catch NoRoom {} { continue }
+  }
+}
+
+fn attempt(level: Level, number: u32, traps: [Trap], take rng: Rng) -> Plant {
+  building = Building.new(level.rooms_across, level.rooms_down, edit rng)
+  var fitter = Fitter { building, piping: Piping.new(), rng }
+  design.build(edit fitter, level.machines, level.ties)
+  drawing = Layout.of(fitter.piping)
+  drawn_plan = plan.find(drawing.network) else fail NoRoom {}
+
+  var corrections = traps.map(trap => alterations.set_trap(edit fitter, trap))
+
+  // Not everything that's missing from the drawing is a danger.
+  corrections.push("A branch was added for {design.add_machine(edit fitter)}.")
+
+  actual = Layout.of(fitter.piping)
+  textbook = plan.find(actual.network) else fail NoRoom {}
+  if not is_worth_doing(Water.new(actual.network), drawn_plan, textbook) { fail NoRoom {} }
+  Plant { level, number, building, actual, drawing, corrections, textbook }
+}
+
+// Trusting the drawing has to be dangerous, and shutting off the whole plant has to be wasteful.
+fn is_worth_doing(start: Water, drawn_plan: [Move], textbook: [Move]) -> Bool {
+  start.fed().has(start.network.hose)
+    and start.dry_machines().is_empty()
+    and not start.after(drawn_plan).is_hose_safe()
+    and start.after(textbook).dry_machines().size * 2 < start.network.machines.size
+}
