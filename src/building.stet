@@ -51,6 +51,8 @@ fn Building.cut_doors(edit self, edit rng: Rng) {
   }
 }
 
+pub fn Building.rooms(self) -> List<Room> { List.filled_by(@names.size, room => Room(room)) }
+
 // Every spot, including the walls, in reading order.
 pub fn Building.spots(self) -> List<Spot> {
   width = @far_corner.x + 1
