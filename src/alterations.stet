@@ -21,7 +21,7 @@ pub fn set_trap(edit fitter: Fitter, trap: Trap) -> Text {
   live = bare_spots_on(fitter, layout, isolated.fed())
 
   for _ in 0..tries_for_each_trap {
-    fitter.piping = copy layout.piping
+    fitter.piping = layout.piping
     description = match trap {
       :missing_valve => remove_valve(edit fitter, old_plan)
       :false_drain => block_drain(edit fitter, inside)
@@ -32,7 +32,7 @@ pub fn set_trap(edit fitter: Fitter, trap: Trap) -> Text {
       continue
     }
 
-    network = Layout.of(fitter.piping).network
+    network = Layout.of(copy fitter.piping).network
     is_dangerous = not Water.new(network).after(old_plan).is_hose_safe()
     if is_dangerous and plan.find(network) is not none { return description }
   }

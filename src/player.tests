@@ -1,0 +1,37 @@
+// Plays the program by its keys, with no terminal.
+import extra/term_ui as ui
+import ./app { App }
+import ./grid { Direction, Spot }
+import ./plant { Level, Plant }
+import ./view
+
+pub data Player { app: App, session: ui.Session }
+
+pub fn Player.new(number: u32, level: Level = :apprentice) -> Player {
+  Player { app: App.new(Plant.generate(level, number)), session: ui.Session.new((80, 24)) }
+}
+
+// Returns the text that's on the screen afterward.
+pub fn Player.press(edit self, keys: Str) -> ignorable Text {
+  @session.send_keys(keys, uses_alt: false)
+  edit app = @app
+  @session.render((edit provider) => with ui.View = edit provider { view.show(edit app) }).text()
+}
+
+pub fn Player.walk_to(edit self, label: Str) -> ignorable Text {
+  var keys = Map<Spot, Text>(), searched = 0
+  keys[@app.spot] = ""
+  while searched < keys.size {
+    spot = keys.key_at(searched)
+    for direction in Direction.all {
+      next = spot.step(direction)
+      if @app.plant.building.can_stand(next) and not keys.has(next) {
+        keys[next] = keys[spot] + ["k", "l", "j", "h"][Int(direction)]
+      }
+    }
+
+    searched += 1
+  }
+
+  @press(keys[@app.plant.actual.piping.spot_of(label)])
+}
