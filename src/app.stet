@@ -1,7 +1,10 @@
 // Where the trainee is, and what she can do. This module knows nothing about the screen.
 import ./building { Room }
 import ./grid { Direction, Spot }
-import ./job { Job }
+import ./job { Job, Tagged }
+import ./layout { pipe_name }
+import ./network { Pipe }
+import ./piping { Fitting }
 import ./plant { Plant }
 
 pub type App {
@@ -9,6 +12,8 @@ pub type App {
   pub readonly job: Job,
   pub readonly spot: Spot,
   pub readonly visited: List<Room>,
+  // The pipe that she has marked, to help her follow it.
+  pub readonly chalked: Pipe? = none,
   // What came of her last action.
   pub readonly notice: Text = "",
 }
@@ -37,4 +42,57 @@ pub fn App.walk(edit self, direction: Direction) {
   @spot = next
   @notice = ""
   for room in @plant.building.rooms_at(next) { @visited.push_unique(room) }
+}
+
+fn App.control_here(self) -> Fitting? {
+  fitting = try @plant.actual.piping.fittings.get(@spot)
+  if fitting.can_be_turned() { fitting } else { none }
+}
+
+pub fn App.turn(edit self) {
+  fitting = @control_here() else {
+    @notice = "Only a hand valve, a drain or a pump can be turned."
+    return
+  }
+
+  pipe = @plant.actual.pipes_at(@spot)[0]
+  had_pressure = @job.water.pressurized.has(pipe)
+  @job.turn(fitting.label) catch Tagged {} {
+    @notice = "The tag says DO NOT OPERATE. Take it off first, with t."
+    return
+  }
+
+  @notice = match (fitting.kind, @job.water.open.has(fitting.label)) {
+    (:drain, true) if @job.water.pressurized.has(pipe) =>
+      "Water gushes out and doesn't stop. Something is feeding this pipe."
+    (:drain, true) if had_pressure => "Water spurts out, slows to a drip, and stops."
+    (:drain, true) => "Nothing comes out."
+    (:pump(_), true) => "The pump starts."
+    (:pump(_), false) => "The pump winds down."
+    (_, true) => "You open {fitting.title()}."
+    (_, false) => "You shut {fitting.title()}."
+  }
+}
+
+pub fn App.toggle_tag(edit self) {
+  fitting = @control_here() else {
+    @notice = "Only a hand valve, a drain or a pump can be tagged."
+    return
+  }
+
+  @job.toggle_tag(fitting.label)
+  action = if @job.tags.has(fitting.label) { "hang a tag on" } else { "take the tag off" }
+  @notice = "You {action} {fitting.title()}."
+}
+
+// Marks each of the pipes at this spot in turn, and then none.
+pub fn App.chalk(edit self) {
+  pipes = @plant.actual.pipes_at(@spot)
+  next = if @chalked is some(pipe) and pipes.find(pipe) is some(at) { at + 1 } else { 0 }
+  @chalked = pipes.get(next)
+  @notice = if @chalked is some(pipe) {
+    "You chalk pipe {pipe_name(pipe)}."
+  } else {
+    "No pipe is chalked."
+  }
 }

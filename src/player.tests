@@ -35,3 +35,13 @@ pub fn Player.walk_to(edit self, label: Str) -> ignorable Text {
 
   @press(keys[@app.plant.actual.piping.spot_of(label)])
 }
+
+// Walks to each of these fittings in turn, and presses the keys there.
+pub fn Player.work(edit self, labels: Str, keys: Str) -> ignorable Text {
+  for label in labels.words() {
+    @walk_to(label)
+    @press(keys)
+  }
+
+  @press("")
+}

@@ -28,6 +28,9 @@ fn floor(edit app: App) {
   ui.label(app.notice, style: Style { color: :yellow })
 
   if pressed_direction() is some(direction) { app.walk(direction) }
+  if ui.is_pressed(:char(' '), help: "turn") { app.turn() }
+  if ui.is_pressed(:char('t'), help: "tag") { app.toggle_tag() }
+  if ui.is_pressed(:char('c'), help: "chalk") { app.chalk() }
 }
 
 fn floor_scene(app: App) -> Scene {
@@ -38,6 +41,7 @@ fn floor_scene(app: App) -> Scene {
     tags: app.job.tags,
     known_rooms: app.visited,
     lit_rooms: app.plant.building.rooms_at(app.spot),
+    marked: if app.chalked is some(pipe) { Map.of_pairs([(pipe, :cyan)]) } else { Map() },
     trainee: app.spot,
   }
 }

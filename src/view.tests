@@ -29,3 +29,47 @@ test "she reads what she stands at, and remembers the rooms that she has seen" {
     and screen.contains("is open")
     and screen.contains("H1")
 }
+
+test "the drain gushes until the bypass is shut too" {
+  var player = Player.new(0)
+  expect player.work("V4 D1", " ").contains("Something is feeding this pipe.")
+  player.work("V8", " ")
+  expect player.walk_to("D1").contains("is open and dry")
+}
+
+test "a gauge holds its reading until the section is drained" {
+  var player = Player.new(0)
+  player.work("V4 V8", " ")
+  expect player.walk_to("G1").contains("reads 6.0 bar")
+  expect player.work("D1", " ").contains("Water spurts out")
+  expect player.press("  ").contains("Nothing comes out.")
+  expect player.walk_to("G1").contains("reads 0.0 bar")
+}
+
+test "a machine loses its supply only when both sources are cut off" {
+  var player = Player.new(0)
+  expect player.work("P1", " ").contains("is stopped")
+  expect player.walk_to("E1").contains("has water")
+  player.work("V1", " ")
+  expect player.walk_to("E1").contains("has lost its supply")
+}
+
+test "a tag stops her from turning a valve" {
+  var player = Player.new(0)
+  screen = player.work("V4", " t ")
+  expect screen.contains("is shut. It's tagged.") and screen.contains("DO NOT OPERATE")
+  expect player.press("t ").contains("You open valve V4.")
+}
+
+test "a one-way valve can't be turned or tagged" {
+  var player = Player.new(0)
+  expect player.work("C2", " t").contains("lets water out only to the south")
+  expect player.app.job.moves.is_empty() and player.app.job.tags.is_empty()
+}
+
+test "chalk marks a pipe, and shows nothing of rooms that she hasn't seen" {
+  var player = Player.new(0)
+  screen = player.press("c")
+  expect screen.contains("━") and not screen.contains("┻")
+  expect not player.press("c").contains("━")
+}
