@@ -7,6 +7,8 @@ import ./network { Pipe }
 import ./piping { Fitting }
 import ./plant { Plant }
 
+pub type Page = floor | drawing
+
 pub type App {
   pub readonly plant: Frozen<Plant>,
   pub readonly job: Job,
@@ -14,6 +16,9 @@ pub type App {
   pub readonly visited: List<Room>,
   // The pipe that she has marked, to help her follow it.
   pub readonly chalked: Pipe? = none,
+  pub readonly page: Page = :floor,
+  // Where she's pointing on a map.
+  pub readonly cursor: Spot,
   // What came of her last action.
   pub readonly notice: Text = "",
 }
@@ -23,7 +28,18 @@ pub fn App.new(take plant: Plant) -> App {
   spot = plant.actual.piping.hose_spot()
   job = Job.new(plant.actual.network)
   visited = plant.building.rooms_at(spot)
-  App { plant: Frozen.of(plant), job, spot, visited }
+  App { plant: Frozen.of(plant), job, spot, visited, cursor: spot }
+}
+
+pub fn App.go_to(edit self, take page: Page) {
+  @page = page
+  @cursor = @spot
+  @notice = ""
+}
+
+pub fn App.move_cursor(edit self, direction: Direction) {
+  next = @cursor.step(direction)
+  if @plant.building.is_inside(next) { @cursor = next }
 }
 
 pub fn App.walk(edit self, direction: Direction) {

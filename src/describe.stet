@@ -7,20 +7,34 @@ import ./piping { Fitting }
 import ./water { Water }
 
 pub fn spot(layout: Layout, job: Job, at: Spot) -> Text {
-  pipes = layout.pipes_at(at)
-  names = pipes.map(pipe => pipe_name(pipe)).join(" and ")
-  fitting = layout.piping.fittings.get(at) else {
-    return match layout.piping.arms_at(at).size {
-      0 => ""
-      3 => "A tee in pipe {names}."
-      4 => "A crossing, with no joint: {names}."
-      else => "Pipe {names}."
-    }
-  }
-
-  place = if pipes.size == 2 { "between" } else { "on" }
+  fitting = layout.piping.fittings.get(at) else return pipework(layout, at)
+  state = condition(fitting, job.water, layout.pipes_at(at)[0])
   tag = if job.tags.has(fitting.label) { " It's tagged." } else { "" }
-  "{capitalized(fitting.title())}, {place} {names}, {condition(fitting, job.water, pipes[0])}.{tag}"
+  "{introduce(layout, fitting, at)}, {state}.{tag}"
+}
+
+// The drawing doesn't name its pipes, since the alterations have split some and joined others.
+pub fn drawn_spot(drawing: Layout, at: Spot) -> Text {
+  fitting = drawing.piping.fittings.get(at) else return ""
+  "The drawing shows {fitting.title()} here."
+}
+
+fn pipe_names(layout: Layout, at: Spot) -> Text {
+  layout.pipes_at(at).map(pipe => pipe_name(pipe)).join(" and ")
+}
+
+fn pipework(layout: Layout, at: Spot) -> Text {
+  match layout.piping.arms_at(at).size {
+    0 => ""
+    3 => "A tee in pipe {pipe_names(layout, at)}."
+    4 => "A crossing, with no joint: {pipe_names(layout, at)}."
+    else => "Pipe {pipe_names(layout, at)}."
+  }
+}
+
+fn introduce(layout: Layout, fitting: Fitting, at: Spot) -> Text {
+  place = if layout.pipes_at(at).size == 2 { "between" } else { "on" }
+  "{capitalized(fitting.title())}, {place} {pipe_names(layout, at)}"
 }
 
 // A gauge can't tell trapped pressure from a live source, but an open drain can.

@@ -1,14 +1,20 @@
 // What the screen shows, and what each key does.
 import extra/term_ui as ui
-import extra/tui { Key, Style }
+import extra/tui { Color, Key, Style }
 import ./app { App }
 import ./describe
 import ./grid { Direction }
 import ./picture { Scene }
 
+const blueprint_blue = Color.numbered(69)
+
 // This runs again after every key, so change the state only inside a handler.
 pub fn show(edit app: App) {
-  floor(edit app)
+  match app.page {
+    :floor => floor(edit app)
+    :drawing => drawing(edit app)
+  }
+
   if ui.is_pressed(:char('q'), help: "quit") { ui.quit() }
   ui.key_help()
 }
@@ -31,6 +37,7 @@ fn floor(edit app: App) {
   if ui.is_pressed(:char(' '), help: "turn") { app.turn() }
   if ui.is_pressed(:char('t'), help: "tag") { app.toggle_tag() }
   if ui.is_pressed(:char('c'), help: "chalk") { app.chalk() }
+  if ui.is_pressed(:char('d'), help: "drawing") { app.go_to(:drawing) }
 }
 
 fn floor_scene(app: App) -> Scene {
@@ -43,6 +50,29 @@ fn floor_scene(app: App) -> Scene {
     lit_rooms: app.plant.building.rooms_at(app.spot),
     marked: if app.chalked is some(pipe) { Map.of_pairs([(pipe, :cyan)]) } else { Map() },
     trainee: app.spot,
+  }
+}
+
+fn drawing(edit app: App) {
+  title_bar(app, "The old drawing: {app.plant.building.name_at(app.cursor)}")
+  ui.canvas((edit frame) => drawing_scene(app).draw(edit frame))
+  ui.label(describe.drawn_spot(app.plant.drawing, app.cursor), style: Style { bold: true })
+  ui.label("It was right when the plant was built. There has been work done since.")
+
+  if pressed_direction() is some(direction) { app.move_cursor(direction) }
+  if ui.is_pressed(:char('d'), help: "put it away") or ui.is_pressed(:escape) { app.go_to(:floor) }
+}
+
+fn drawing_scene(app: App) -> Scene {
+  Scene {
+    building: app.plant.building,
+    layout: app.plant.drawing,
+    open: app.plant.drawing.network.usual_lineup,
+    known_rooms: app.plant.building.rooms(),
+    lit_rooms: app.plant.building.rooms(),
+    ink: blueprint_blue,
+    trainee: app.spot,
+    cursor: app.cursor,
   }
 }
 

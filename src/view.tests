@@ -73,3 +73,18 @@ test "chalk marks a pipe, and shows nothing of rooms that she hasn't seen" {
   expect screen.contains("━") and not screen.contains("┻")
   expect not player.press("c").contains("━")
 }
+
+test "the drawing has every room, but not the bypass or anything that she has done" {
+  var player = Player.new(0)
+  player.work("V4", " ")
+  expect player.walk_to("V8").contains("●")
+  sheet = player.press("d")
+  expect sheet.contains("M1") and not sheet.contains("V8") and not sheet.contains("●")
+  expect player.press("d").contains("Valve V8")
+}
+
+test "her finger crosses the drawing's walls, while she stays where she is" {
+  var player = Player.new(0)
+  expect player.press("dlllll").contains("The drawing shows gauge G1 here.")
+  expect player.press("\x1b").contains("Hose H1")
+}
