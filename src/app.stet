@@ -6,8 +6,9 @@ import ./layout { pipe_name }
 import ./network { Pipe }
 import ./piping { Fitting }
 import ./plant { Plant }
+import ./review { Review }
 
-pub type Page = floor | drawing
+pub type Page = floor | drawing | report(Review)
 
 pub type App {
   pub readonly plant: Frozen<Plant>,
@@ -19,6 +20,7 @@ pub type App {
   pub readonly page: Page = :floor,
   // Where she's pointing on a map.
   pub readonly cursor: Spot,
+  pub readonly dangerous_calls: Size = 0,
   // What came of her last action.
   pub readonly notice: Text = "",
 }
@@ -111,4 +113,17 @@ pub fn App.chalk(edit self) {
   } else {
     "No pipe is chalked."
   }
+}
+
+// She has to be standing at the hose, as she would be to disconnect it.
+pub fn App.declare(edit self) {
+  hose = @plant.actual.piping.hose_spot()
+  if @spot != hose {
+    @notice = "Go back to the hose in the {@plant.building.name_at(hose)} to declare it ready."
+    return
+  }
+
+  judgment = Review.of(@job, @plant.textbook)
+  if judgment.grade() is :dangerous { @dangerous_calls += 1 }
+  @go_to(:report(judgment))
 }

@@ -5,6 +5,8 @@ import ./app { App }
 import ./describe
 import ./grid { Direction }
 import ./picture { Scene }
+import ./report
+import ./review { Grade, Review }
 
 const blueprint_blue = Color.numbered(69)
 
@@ -13,6 +15,7 @@ pub fn show(edit app: App) {
   match app.page {
     :floor => floor(edit app)
     :drawing => drawing(edit app)
+    :report(review) => report_page(edit app, review)
   }
 
   if ui.is_pressed(:char('q'), help: "quit") { ui.quit() }
@@ -38,6 +41,7 @@ fn floor(edit app: App) {
   if ui.is_pressed(:char('t'), help: "tag") { app.toggle_tag() }
   if ui.is_pressed(:char('c'), help: "chalk") { app.chalk() }
   if ui.is_pressed(:char('d'), help: "drawing") { app.go_to(:drawing) }
+  if ui.is_pressed(:enter, help: "declare ready") { app.declare() }
 }
 
 fn floor_scene(app: App) -> Scene {
@@ -74,6 +78,34 @@ fn drawing_scene(app: App) -> Scene {
     trainee: app.spot,
     cursor: app.cursor,
   }
+}
+
+table grade_color(grade: Grade) -> Color {
+  :dangerous => :red
+  :untidy    => :yellow
+  :faultless => :green
+}
+
+fn report_page(edit app: App, review: Review) {
+  title_bar(app, "The verdict")
+  grade = review.grade()
+  ui.scroll("report", () => ui.column(gap: 1, padding: (2, 1), () => {
+    ui.text(report.headline(grade), style: Style { color: grade_color(grade), bold: true })
+    if grade is not :dangerous and app.dangerous_calls > 0 {
+      ui.text(
+        "But you made {app.dangerous_calls.with_noun("dangerous call", "dangerous calls")} before this one."
+      )
+    }
+
+    for section in report.sections(app.plant, app.job.water, review) {
+      ui.column(() => {
+        ui.text(section.heading, style: Style { bold: true })
+        ui.column(padding: (2, 0), () => ui.text(section.lines.join("\n")))
+      })
+    }
+  }))
+
+  if ui.is_pressed(:escape, help: "back to work") { app.go_to(:floor) }
 }
 
 table keys_for(direction: Direction) -> (Key, Char) {

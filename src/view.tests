@@ -88,3 +88,19 @@ test "her finger crosses the drawing's walls, while she stays where she is" {
   expect player.press("dlllll").contains("The drawing shows gauge G1 here.")
   expect player.press("\x1b").contains("Hose H1")
 }
+
+test "she can declare the hose ready only while she's at it" {
+  var player = Player.new(0)
+  expect player.press("l\r").contains("Go back to the hose")
+  expect player.press("h\r").contains("NOT SAFE")
+}
+
+test "she can go back and mend a dangerous job, but it's remembered" {
+  var player = Player.new(0)
+  player.work("V4 D1", " t")
+  expect player.work("H1", "\r").contains("valve V8 in the valve pit (not drawn)")
+  player.press("\x1b")
+  player.work("V8", " t")
+  screen = player.work("H1", "\r")
+  expect screen.contains(report.headline(:faultless)) and screen.contains("1 dangerous call")
+}

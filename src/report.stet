@@ -1,0 +1,86 @@
+// Puts a review into words.
+import ./describe { capitalized }
+import ./layout { pipe_name }
+import ./network { Label, Pipe }
+import ./plant { Plant }
+import ./review { Grade, Review }
+import ./verdict { Hazard }
+import ./water { Move, Water }
+
+pub data Section { heading: Text, lines: List<Text> }
+
+pub table headline(grade: Grade) -> Str {
+  :dangerous => "NOT SAFE. The hose is still under pressure."
+  :untidy    => "SAFE. The hose comes off dry, but there are faults in the work."
+  :faultless => "SAFE. The hose comes off dry, and nothing was shut off unnecessarily."
+}
+
+pub fn sections(plant: Plant, water: Water, review: Review) -> List<Section> {
+  routes = review.hazards.map(hazard => explain(plant, water, hazard))
+  remarks: List<Section> = [
+    listing(plant, "Shut off unnecessarily", review.needlessly_shut),
+    listing(plant, "Left without water unnecessarily", review.needlessly_dry),
+    listing(plant, "Not tagged, though turning it would pressurize the hose", review.untagged),
+    Section {
+      heading: "To make it safe",
+      lines: review.still_to_do.map(move => instruction(plant, move)),
+    },
+    Section { heading: "What the drawing didn't show", lines: plant.corrections },
+  ]
+
+  routes + remarks.filter(section => not section.lines.is_empty())
+}
+
+fn listing(plant: Plant, heading: Str, labels: [Label]) -> Section {
+  Section { heading, lines: labels.map(label => capitalized(locate(plant, label))) }
+}
+
+// There's a line for each pipe on the route, which says what lies behind it.
+fn explain(plant: Plant, water: Water, hazard: Hazard) -> Section {
+  (heading, ending) = match hazard.cause {
+    :source(label) => (
+      "From the hose to {plant.actual.piping.labeled(label).title()}",
+      "is fed by {locate(plant, label)}",
+    )
+    :trapped => (
+      "From the hose to trapped pressure",
+      "is closed off, and holds pressure that hasn't been drained",
+    )
+  }
+
+  var lines = List<Text>()
+  for at, pipe in hazard.route {
+    behind = match hazard.route.get(at + 1) {
+      some(next) => "joins {pipe_name(next)} by {passages(plant, water, pipe, next)}"
+      none => copy ending
+    }
+
+    lines.push("{pipe_name(pipe).pad_end(3)} {behind}")
+  }
+
+  Section { heading, lines }
+}
+
+// A bypass may join the same two pipes as the valve that it goes round, so there can be several.
+fn passages(plant: Plant, water: Water, pipe: Pipe, upstream: Pipe) -> Text {
+  passing = water.network.links.filter(link => link.beyond(water.open, :upstream, pipe) == upstream)
+  passing.map(link => locate(plant, link.label)).join(", and by ")
+}
+
+fn locate(plant: Plant, label: Str) -> Text {
+  spot = plant.actual.piping.spot_of(label)
+  fitting = plant.actual.piping.fittings[spot]
+  remark = if plant.drawing.piping.fittings.get(spot) == fitting { "" } else { " (not drawn)" }
+  "{fitting.title()} in the {plant.building.name_at(spot)}{remark}"
+}
+
+fn instruction(plant: Plant, move: Move) -> Text {
+  verb = match (plant.actual.piping.labeled(move.label).kind, move.opens) {
+    (:pump(_), true) => "Start"
+    (:pump(_), false) => "Stop"
+    (_, true) => "Open"
+    (_, false) => "Shut"
+  }
+
+  "{verb} {locate(plant, move.label)}"
+}

@@ -1,0 +1,51 @@
+// In apprentice plant 0, the drawing says to shut V4 and open D1. V8 is on a forgotten bypass.
+import ./job { Job }
+
+// Leaves out the corrections to the drawing, which always come last.
+fn report_after(turned: Str) -> Text {
+  plant = Plant.generate(:apprentice, 0)
+  var job = Job.new(plant.actual.network)
+  for label in turned.words() { job.turn(label) }
+  all = sections(plant, job.water, Review.of(job, plant.textbook))
+  all[..all.size - 1].map(section => "{section.heading}:\n{section.lines.join("\n")}").join("\n")
+}
+
+test "trusting the drawing leaves a route to each source" {
+  expect report_after("V4 D1") == """
+    From the hose to town main M1:
+    L6  joins L3 by valve V8 in the valve pit (not drawn)
+    L3  joins L2 by valve V2 in the filter gallery
+    L2  joins L1 by valve V1 in the old scullery
+    L1  is fed by town main M1 in the old scullery
+    From the hose to well pump P1:
+    L6  joins L3 by valve V8 in the valve pit (not drawn)
+    L3  joins L4 by valve V3 in the store
+    L4  joins L5 by one-way valve C1 in the store
+    L5  is fed by well pump P1 in the store
+    To make it safe:
+    Shut valve V8 in the valve pit (not drawn)
+    """
+}
+
+test "forgetting the drain leaves a route to trapped pressure" {
+  expect report_after("V2 V3") == """
+    From the hose to trapped pressure:
+    L6  joins L3 by valve V4 in the filter gallery, and by valve V8 in the valve pit (not drawn)
+    L3  is closed off, and holds pressure that hasn't been drained
+    To make it safe:
+    Open drain D1 in the valve pit
+    """
+}
+
+test "shutting off the sources is safe and wasteful" {
+  expect report_after("V1 V3 P1 D1") == """
+    Shut off unnecessarily:
+    Well pump P1 in the store
+    Left without water unnecessarily:
+    Laundry E1 in the store
+    Canteen supply E2 in the meter room
+    Compressor cooler E3 in the meter room (not drawn)
+    Not tagged, though turning it would pressurize the hose:
+    Valve V1 in the old scullery
+    """
+}
