@@ -8,7 +8,7 @@ import ./piping { Fitting }
 import ./plant { Plant }
 import ./review { Review }
 
-pub type Page = floor | drawing | report(Review)
+pub type Page = floor | drawing | verdict_map(Review) | report(Review)
 
 pub type App {
   pub readonly plant: Frozen<Plant>,
@@ -125,5 +125,5 @@ pub fn App.declare(edit self) {
 
   judgment = Review.of(@job, @plant.textbook)
   if judgment.grade() is :dangerous { @dangerous_calls += 1 }
-  @go_to(:report(judgment))
+  @go_to(:verdict_map(judgment))
 }

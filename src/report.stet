@@ -15,6 +15,19 @@ pub table headline(grade: Grade) -> Str {
   :faultless => "SAFE. The hose comes off dry, and nothing was shut off unnecessarily."
 }
 
+// One line, to go under the map.
+pub fn summary(review: Review) -> Text {
+  hazard =
+    review.hazards.min_by(hazard => hazard.route.size) else return "Press Enter for the report."
+  cause = match hazard.cause {
+    :source(label) => label[..]
+    :trapped => "trapped pressure"
+  }
+
+  pipes = hazard.route.map(pipe => pipe_name(pipe)).join(" < ")
+  "Hose < {pipes} < {cause}. Press Enter for the report."
+}
+
 pub fn sections(plant: Plant, water: Water, review: Review) -> List<Section> {
   routes = review.hazards.map(hazard => explain(plant, water, hazard))
   remarks: List<Section> = [

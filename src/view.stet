@@ -4,11 +4,9 @@ import extra/tui { Color, Key, Style }
 import ./app { App }
 import ./describe
 import ./grid { Direction }
-import ./picture { Scene }
 import ./report
 import ./review { Grade, Review }
-
-const blueprint_blue = Color.numbered(69)
+import ./scenes
 
 // This runs again after every key, so change the state only inside a handler.
 pub fn show(edit app: App) {
@@ -16,6 +14,7 @@ pub fn show(edit app: App) {
     :floor => floor(edit app)
     :drawing => drawing(edit app)
     :report(review) => report_page(edit app, review)
+    :verdict_map(review) => verdict_map(edit app, review)
   }
 
   if ui.is_pressed(:char('q'), help: "quit") { ui.quit() }
@@ -32,7 +31,7 @@ fn title_bar(app: App, title: Str) {
 
 fn floor(edit app: App) {
   title_bar(app, describe.capitalized(app.plant.building.name_at(app.spot)))
-  ui.canvas((edit frame) => floor_scene(app).draw(edit frame))
+  ui.canvas((edit frame) => scenes.floor(app).draw(edit frame))
   ui.label(describe.spot(app.plant.actual, app.job, app.spot), style: Style { bold: true })
   ui.label(app.notice, style: Style { color: :yellow })
 
@@ -44,40 +43,14 @@ fn floor(edit app: App) {
   if ui.is_pressed(:enter, help: "declare ready") { app.declare() }
 }
 
-fn floor_scene(app: App) -> Scene {
-  Scene {
-    building: app.plant.building,
-    layout: app.plant.actual,
-    open: app.job.water.open,
-    tags: app.job.tags,
-    known_rooms: app.visited,
-    lit_rooms: app.plant.building.rooms_at(app.spot),
-    marked: if app.chalked is some(pipe) { Map.of_pairs([(pipe, :cyan)]) } else { Map() },
-    trainee: app.spot,
-  }
-}
-
 fn drawing(edit app: App) {
   title_bar(app, "The old drawing: {app.plant.building.name_at(app.cursor)}")
-  ui.canvas((edit frame) => drawing_scene(app).draw(edit frame))
+  ui.canvas((edit frame) => scenes.drawing(app).draw(edit frame))
   ui.label(describe.drawn_spot(app.plant.drawing, app.cursor), style: Style { bold: true })
   ui.label("It was right when the plant was built. There has been work done since.")
 
   if pressed_direction() is some(direction) { app.move_cursor(direction) }
   if ui.is_pressed(:char('d'), help: "put it away") or ui.is_pressed(:escape) { app.go_to(:floor) }
-}
-
-fn drawing_scene(app: App) -> Scene {
-  Scene {
-    building: app.plant.building,
-    layout: app.plant.drawing,
-    open: app.plant.drawing.network.usual_lineup,
-    known_rooms: app.plant.building.rooms(),
-    lit_rooms: app.plant.building.rooms(),
-    ink: blueprint_blue,
-    trainee: app.spot,
-    cursor: app.cursor,
-  }
 }
 
 table grade_color(grade: Grade) -> Color {
@@ -86,11 +59,30 @@ table grade_color(grade: Grade) -> Color {
   :faultless => :green
 }
 
+fn verdict_map(edit app: App, review: Review) {
+  title_bar(app, "The real pipes: {app.plant.building.name_at(app.cursor)}")
+  ui.canvas((edit frame) => scenes.verdict(app, review).draw(edit frame))
+  headline(review.grade())
+  if app.cursor == app.spot {
+    ui.label(report.summary(review))
+  } else {
+    ui.label(describe.spot(app.plant.actual, app.job, app.cursor))
+  }
+
+  if pressed_direction() is some(direction) { app.move_cursor(direction) }
+  if ui.is_pressed(:enter, help: "report") { app.go_to(:report(review)) }
+  keys_after_verdict(edit app)
+}
+
+fn headline(grade: Grade) {
+  ui.text(report.headline(grade), style: Style { color: grade_color(grade), bold: true })
+}
+
 fn report_page(edit app: App, review: Review) {
   title_bar(app, "The verdict")
   grade = review.grade()
   ui.scroll("report", () => ui.column(gap: 1, padding: (2, 1), () => {
-    ui.text(report.headline(grade), style: Style { color: grade_color(grade), bold: true })
+    headline(grade)
     if grade is not :dangerous and app.dangerous_calls > 0 {
       ui.text(
         "But you made {app.dangerous_calls.with_noun("dangerous call", "dangerous calls")} before this one."
@@ -105,7 +97,12 @@ fn report_page(edit app: App, review: Review) {
     }
   }))
 
-  if ui.is_pressed(:escape, help: "back to work") { app.go_to(:floor) }
+  if ui.is_pressed(:enter, help: "map") { app.go_to(:verdict_map(review)) }
+  keys_after_verdict(edit app)
+}
+
+fn keys_after_verdict(edit app: App) {
+  if ui.is_pressed(:escape, help: "resume") { app.go_to(:floor) }
 }
 
 table keys_for(direction: Direction) -> (Key, Char) {

@@ -98,9 +98,17 @@ test "she can declare the hose ready only while she's at it" {
 test "she can go back and mend a dangerous job, but it's remembered" {
   var player = Player.new(0)
   player.work("V4 D1", " t")
-  expect player.work("H1", "\r").contains("valve V8 in the valve pit (not drawn)")
+  expect player.work("H1", "\r\r").contains("valve V8 in the valve pit (not drawn)")
   player.press("\x1b")
   player.work("V8", " t")
-  screen = player.work("H1", "\r")
+  screen = player.work("H1", "\r\r")
   expect screen.contains(report.headline(:faultless)) and screen.contains("1 dangerous call")
+}
+
+test "the verdict shows the routes on a map of the whole plant" {
+  var player = Player.new(0)
+  player.work("V4 D1", " ")
+  map = player.work("H1", "\r")
+  expect map.contains("Hose < L6 < L3 < L2 < L1 < M1.")
+  expect map.contains("P━━━►━━━○━━━━━━━┻━━━┻━━━○") and map.contains("■───────○━")
 }
