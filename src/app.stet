@@ -8,7 +8,7 @@ import ./piping { Fitting }
 import ./plant { Plant }
 import ./review { Review }
 
-pub type Page = floor | drawing | verdict_map(Review) | report(Review)
+pub type Page = briefing | floor | drawing | verdict_map(Review) | report(Review)
 
 pub type App {
   pub readonly plant: Frozen<Plant>,
@@ -17,7 +17,7 @@ pub type App {
   pub readonly visited: List<Room>,
   // The pipe that she has marked, to help her follow it.
   pub readonly chalked: Pipe? = none,
-  pub readonly page: Page = :floor,
+  pub readonly page: Page = :briefing,
   // Where she's pointing on a map.
   pub readonly cursor: Spot,
   pub readonly dangerous_calls: Size = 0,

@@ -7,8 +7,12 @@ import ./view
 
 pub data Player { app: App, session: ui.Session }
 
+// She has already read the work order.
 pub fn Player.new(number: u32, level: Level = :apprentice) -> Player {
-  Player { app: App.new(Plant.generate(level, number)), session: ui.Session.new((80, 24)) }
+  app = App.new(Plant.generate(level, number))
+  var player = Player { app, session: ui.Session.new((80, 24)) }
+  player.press(" ")
+  player
 }
 
 // Returns the text that's on the screen afterward.

@@ -2,6 +2,7 @@
 import extra/term_ui as ui
 import extra/tui { Color, Key, Style }
 import ./app { App }
+import ./briefing
 import ./describe
 import ./grid { Direction }
 import ./report
@@ -11,6 +12,7 @@ import ./scenes
 // This runs again after every key, so change the state only inside a handler.
 pub fn show(edit app: App) {
   match app.page {
+    :briefing => work_order(edit app)
     :floor => floor(edit app)
     :drawing => drawing(edit app)
     :report(review) => report_page(edit app, review)
@@ -29,6 +31,12 @@ fn title_bar(app: App, title: Str) {
   })
 }
 
+fn work_order(edit app: App) {
+  title_bar(app, "Walking Down the Pipes")
+  briefing.show(app.plant)
+  if ui.is_pressed(:char(' '), help: "go to work") or ui.is_pressed(:escape) { app.go_to(:floor) }
+}
+
 fn floor(edit app: App) {
   title_bar(app, describe.capitalized(app.plant.building.name_at(app.spot)))
   ui.canvas((edit frame) => scenes.floor(app).draw(edit frame))
@@ -40,7 +48,8 @@ fn floor(edit app: App) {
   if ui.is_pressed(:char('t'), help: "tag") { app.toggle_tag() }
   if ui.is_pressed(:char('c'), help: "chalk") { app.chalk() }
   if ui.is_pressed(:char('d'), help: "drawing") { app.go_to(:drawing) }
-  if ui.is_pressed(:enter, help: "declare ready") { app.declare() }
+  if ui.is_pressed(:enter, help: "declare") { app.declare() }
+  if ui.is_pressed(:char('?'), help: "help") { app.go_to(:briefing) }
 }
 
 fn drawing(edit app: App) {

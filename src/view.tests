@@ -112,3 +112,10 @@ test "the verdict shows the routes on a map of the whole plant" {
   expect map.contains("Hose < L6 < L3 < L2 < L1 < M1.")
   expect map.contains("P━━━►━━━○━━━━━━━┻━━━┻━━━○") and map.contains("■───────○━")
 }
+
+test "the work order fits on a screen of 80 by 24" {
+  var player = Player.new(0)
+  order = player.press("?")
+  expect order.contains("has to come off") and order.contains("only crossing")
+  expect not order.contains("…") and not player.press(" ").contains("…")
+}

@@ -28,6 +28,8 @@ fn main() {
   :started(child) = exec.start("{program} 0", options) else panic("it didn't start")
   terminal = Exec.stream(child, :input) else panic("it has no terminal")
   var screen = tui.Pane.new(80, 24, 0)
+  wait_for(terminal, edit screen, "Pump house 0, apprentice")
+  terminal.add(" ".bytes)
   wait_for(terminal, edit screen, "Hose H1")
   terminal.add("llll".bytes)
   wait_for(terminal, edit screen, "through the wall")
