@@ -5,7 +5,7 @@ import ./job { Job, Tagged }
 import ./layout { pipe_name }
 import ./network { Pipe }
 import ./piping { Fitting }
-import ./plant { Plant }
+import ./plant { Level, Plant }
 import ./review { Review }
 
 pub type Page = briefing | floor | drawing | verdict_map(Review) | report(Review)
@@ -31,6 +31,13 @@ pub fn App.new(take plant: Plant) -> App {
   job = Job.new(plant.actual.network)
   visited = plant.building.rooms_at(spot)
   App { plant: Frozen.of(plant), job, spot, visited, cursor: spot }
+}
+
+pub fn App.start_again(edit self) { self = App.new(Plant.generate(@plant.level, @plant.number)) }
+
+// The last plant is followed by plant 0.
+pub fn App.next_plant(edit self, level: Level) {
+  self = App.new(Plant.generate(level, @plant.number +% 1))
 }
 
 pub fn App.go_to(edit self, take page: Page) {

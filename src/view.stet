@@ -5,6 +5,7 @@ import ./app { App }
 import ./briefing
 import ./describe
 import ./grid { Direction }
+import ./plant { Level }
 import ./report
 import ./review { Grade, Review }
 import ./scenes
@@ -112,6 +113,17 @@ fn report_page(edit app: App, review: Review) {
 
 fn keys_after_verdict(edit app: App) {
   if ui.is_pressed(:escape, help: "resume") { app.go_to(:floor) }
+  if ui.is_pressed(:char('r'), help: "restart") { app.start_again() }
+  if ui.is_pressed(:char('n'), help: "next") { app.next_plant(app.plant.level) }
+
+  rank = Int(app.plant.level)
+  if Level.all.get(rank + 1) is some(level) and ui.is_pressed(:char('+'), help: "harder") {
+    app.next_plant(level)
+  }
+
+  if Level.all.get(rank - 1) is some(level) and ui.is_pressed(:char('-'), help: "easier") {
+    app.next_plant(level)
+  }
 }
 
 table keys_for(direction: Direction) -> (Key, Char) {

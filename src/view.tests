@@ -1,4 +1,5 @@
 // In apprentice plant 0, the drawing says to shut V4 and open D1. V8 is on a forgotten bypass.
+import ./plan
 import ./player { Player }
 
 test "she starts at the hose, and sees only that room" {
@@ -118,4 +119,46 @@ test "the work order fits on a screen of 80 by 24" {
   order = player.press("?")
   expect order.contains("has to come off") and order.contains("only crossing")
   expect not order.contains("…") and not player.press(" ").contains("…")
+}
+
+test "after a verdict she can start the same plant afresh" {
+  var player = Player.new(0)
+  first_sight = player.press("")
+  player.work("V4", " t")
+  player.work("H1", "\r")
+  expect player.press("r ") == first_sight
+  expect player.app.job.moves.is_empty() and player.app.job.tags.is_empty()
+}
+
+test "after a verdict she can go on to another plant" {
+  var player = Player.new(u32.max_value())
+  expect player.press("\r-n").contains("Pump house 0, apprentice")
+  expect player.press(" \r+").contains("Pump house 1, mechanic")
+  expect player.press(" \r").contains("q quit")
+  expect player.press("-").contains("Pump house 2, apprentice")
+}
+
+test "any keys can be pressed on a screen of any size" (choices: [u8; 30], columns: u8, rows: u8) {
+  set_time_limit(120s)
+  keys = "hjklhjkl tcd?\r\x1b".char_list()
+  var player = Player.new(0)
+  player.session.resize((columns / 2, rows / 4))
+  for choice in choices {
+    player.press("{keys[choice % keys.size]}")
+    expect player.app.plant.building.can_stand(player.app.spot)
+  }
+}
+
+test "a plant of each level can be finished faultlessly from the keyboard" {
+  set_time_limit(120s)
+  var player = Player.new(2, each(Level.all))
+  textbook = player.app.plant.textbook
+  for move in plan.remaining(player.app.job.water, textbook) { player.work(move.label, " t") }
+
+  // A valve that's usually shut needs only its tag.
+  for move in textbook {
+    if not player.app.job.tags.has(move.label) { player.work(move.label, "t") }
+  }
+
+  expect player.work("H1", "\r").contains(report.headline(:faultless))
 }
