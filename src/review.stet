@@ -20,7 +20,8 @@ pub data Review {
 pub type Grade = dangerous | untidy | faultless
 
 pub fn Review.of(job: Job, textbook: [Move]) -> Review {
-  claim result.hazards == verdict.hazards(job.water)
+  claim every hazard in result.hazards { verdict.explains(job.water, hazard) }
+  claim if result.grade() is :dangerous { not result.hazards.is_empty() }
   claim (result.grade() is :dangerous) == job.water.pressurized.has(job.water.network.hose)
   claim if is_fed(job.water.network, job.water.open, job.water.network.hose) {
     result.grade() is :dangerous
@@ -34,7 +35,7 @@ pub fn Review.of(job: Job, textbook: [Move]) -> Review {
   shut =
     start.open.difference(job.water.open).keys().sorted_by(label => textbook.has(Move.shut(label)))
   Review {
-    hazards: verdict.hazards(job.water),
+    hazards: all_hazards(job.water, still_to_do),
     still_to_do,
     needlessly_shut: plan.needless(start, job.moves + still_to_do, shut),
     needlessly_dry: job.water.dry_machines().filter(machine => not unavoidable.has(machine)),
@@ -46,6 +47,24 @@ pub fn Review.grade(self) -> Grade {
   if not @hazards.is_empty() { return :dangerous }
   is_tidy = @needlessly_shut.is_empty() and @needlessly_dry.is_empty() and @untagged.is_empty()
   if is_tidy { :faultless } else { :untidy }
+}
+
+// A bypass is seldom the shortest route to a source, so add one past each valve that's still to be
+// shut.
+fn all_hazards(water: Water, still_to_do: [Move]) -> List<Hazard> {
+  claim result.is_empty() == not water.pressurized.has(water.network.hose)
+  claim every hazard in result { verdict.explains(water, hazard) }
+
+  if water.is_hose_safe() { return [] }
+
+  var found = verdict.hazards(water)
+  to_shut = still_to_do.filter(move => not move.opens).map(move => move.label)
+  for label in to_shut {
+    others = to_shut.filter(other => other != label)
+    if verdict.hazard_avoiding(water, others) is some(hazard) { found.push_unique(hazard) }
+  }
+
+  found
 }
 
 fn untagged(job: Job) -> List<Label> {

@@ -59,6 +59,14 @@ test "a dangerous job is told what's left to do, and what was needless even so" 
   expect review.still_to_do == moves("-V3 +D2") and review.needlessly_shut == ["V1"]
 }
 
+test "a bypass has its own route, even if its source has a shorter one" {
+  var network = two_source_line()
+  network.links.push(Link { label: "V9", from: 4, to: 2 })
+  network.usual_lineup.add("V9")
+  routes = review_of("-V2", "", network).hazards.map(hazard => hazard.route)
+  expect routes == [[3, 4], [3, 2, 4]]
+}
+
 test "the job is safe without all that's called needless, and needs the rest" (tangle: Tangle) {
   network = tangle.network()
   textbook = plan.find(network) else return

@@ -50,8 +50,22 @@ pub fn hazards(water: Water) -> List<Hazard> {
   [Hazard { cause: :trapped, route: routes[farthest] }]
 }
 
+// Returns the shortest route to a source that doesn't use any of these valves or pumps.
+pub fn hazard_avoiding(water: Water, labels: [Label]) -> Hazard? {
+  claim if result is some(hazard) { explains(water, hazard) }
+
+  open = water.open.difference(Set.of(labels))
+  for pipe, route in water.network.routes(open, :upstream, [water.network.hose]) {
+    source = water.network.sources.first_where(source => source.pipe == pipe and source.is_on(open))
+      else continue
+    return Hazard { cause: :source(source.label), route }
+  }
+
+  none
+}
+
 // Whether the hazard's route is unbroken, and really leads from the hose to what it blames.
-spec fn explains(water: Water, hazard: Hazard) -> Bool {
+pub spec fn explains(water: Water, hazard: Hazard) -> Bool {
   end = hazard.route.last() else return false
   ends_at_cause = match hazard.cause {
     :source(label) => any source in water.network.sources {
