@@ -21,7 +21,7 @@ pub type Grade = dangerous | untidy | faultless
 
 pub fn Review.of(job: Job, textbook: [Move]) -> Review {
   claim every hazard in result.hazards { verdict.explains(job.water, hazard) }
-  claim if result.grade() is :dangerous { not result.hazards.is_empty() }
+  claim result.hazards.is_empty() == not job.water.pressurized.has(job.water.network.hose)
   claim (result.grade() is :dangerous) == job.water.pressurized.has(job.water.network.hose)
   claim if is_fed(job.water.network, job.water.open, job.water.network.hose) {
     result.grade() is :dangerous
