@@ -156,7 +156,8 @@ table line_glyphs(north: Bool, east: Bool, south: Bool, west: Bool) -> (Str, Str
 
 fn Scene.draw_pipe_name(self, edit frame: Frame, camera: Camera, pipe: Pipe) {
   places = @layout.spots_of(pipe).filter(spot => {
-    @layout.piping.is_bare_run(spot) and @building.is_floor(spot) and @is_known(spot)
+    is_free = @layout.pipes_at(spot) == [pipe] and not @layout.piping.fittings.has(spot)
+    is_free and @building.is_floor(spot) and @is_known(spot)
   })
 
   spot = places.first() else return

@@ -30,7 +30,7 @@ test "a marked pipe is heavy along its branches, but not past a valve" {
     ▒▒▒▒▒▒▒▒▒▒▒▒▒▒▒▒▒▒▒▒▒▒▒▒▒▒▒▒▒▒▒▒▒▒▒▒▒▒▒▒▒▒▒▒▒▒▒▒▒
     ▒                       ▒                       ▒
     ▒       ┏━━━━━━━┓       ▒                       ▒
-    ▒    M1 ┃    L1 ┃    V1 ▒    C1      H1  E1     ▒
+    ▒    M1 ┃L1     ┃    V1 ▒    C1      H1  E1     ▒
     ▒   M━━━┻━━━━━━━┃━━━○───────►─────══H══─■       ▒
     ▒               ┃E2     ▒                       ▒
     ▒               ■                      @        ▒
