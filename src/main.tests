@@ -36,3 +36,15 @@ test "it says so if there's no terminal" {
   Terminal.attached = false
   expect main() == 1 and Log.lines.any(line => line.contains("can't use the terminal"))
 }
+
+test "the command line chooses the plant" {
+  run_as_written()
+  Env.arguments = ["12", "--level", "mechanic"]
+  Stdin.after(1s, "q")
+  expect main() == 0 and Stdout.out.contains("Pump house 12, mechanic")
+}
+
+test "a number that's out of range is refused" {
+  Env.arguments = [each("-1", "4294967296")]
+  expect main() == 2
+}

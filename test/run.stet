@@ -33,6 +33,8 @@ fn main() {
   wait_for(terminal, edit screen, "Hose H1")
   terminal.add("llll".bytes)
   wait_for(terminal, edit screen, "through the wall")
+  terminal.add("hhh\r".bytes)
+  wait_for(terminal, edit screen, "NOT SAFE")
   terminal.add("q".bytes)
 
   // Read to the end, since it can't end while the terminal's buffer is full.
