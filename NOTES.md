@@ -12,3 +12,16 @@
 5. I'm never blamed for shutting off something that the job needed.
 6. Every pump house can be walked, and its job can be done without a fault.
 7. Nothing that I've tagged moves until I take the tag off.
+
+## Other rules
+- A pipe is at 6 bar or at none. Nothing leaks, and a one-way valve always holds.
+- The town main and a roof tank are always on. A pump is a source only while it runs, and a stopped one lets no pressure out.
+- A drain that a source is still feeding gushes, and relieves nothing. A drain may be shut again once it has done its work.
+- Trapped pressure spreads through a valve that's opened before it drains, so it can lodge behind a one-way valve.
+- A failure lists the shortest route to each source, and a route past each valve that's still to be shut. Trapped pressure is listed only if no source reaches the hose, and its route ends at the farthest pipe that holds it.
+- Only what's still shut at the declaration can be called unnecessary. If either of two would have done, only one is listed.
+- A machine is listed as dry unnecessarily only if shutting the valves nearest to the hose would have kept it supplied.
+- A tag is needed on each valve or pump that would by itself pressurize the hose again, even a valve that was found shut. Tags are judged only once the hose is safe.
+- She sees the room that she's in, and remembers those that she has visited.
+- She can go back to work after a failure, and a later report counts her dangerous calls. A restart clears the count. Nothing is saved.
+- A level's plant has one, two or three dangerous alterations, and one added machine. The kinds are a bypass with a hand valve, a bypass with a one-way valve, a sump pump, a valve that was removed, and a one-way valve in front of the drain.
