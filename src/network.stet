@@ -1,4 +1,5 @@
 // What is joined to what in a plant, and where water can go. Nothing here knows where things are.
+part lemmas/network
 
 // A pipe is all the pipework between valves, with its branches, so it has one pressure throughout.
 pub type Pipe = Size
@@ -55,10 +56,22 @@ pub spec fn Network.is_route(self, open: Lineup, way: Way, route: [Pipe]) -> Boo
   route.size > 0 and every i in 1..route.size { @is_step(open, way, route[i - 1], route[i]) }
 }
 
+// A list of pipes of any length. A `[Pipe]` has a limit, so it can't always be carried further.
+pub spec data Trail { pipes: List<Pipe> }
+
 pub spec fn Network.has_route(self, open: Lineup, way: Way, from: Pipe, to: Pipe) -> Bool {
-  any route: [Pipe] {
-    @is_route(open, way, route) and route[0] == from and route[route.size - 1] == to
-  }
+  any trail: Trail { @leads(open, way, trail.pipes, from, to) }
+}
+
+pub spec fn Network.leads(
+  self,
+  open: Lineup,
+  way: Way,
+  route: [Pipe],
+  from: Pipe,
+  to: Pipe,
+) -> Bool {
+  @is_route(open, way, route) and route[0] == from and route[route.size - 1] == to
 }
 
 // Returns the pipe on this valve's far side, if it lets a search pass from `pipe`.
@@ -78,8 +91,10 @@ pub fn Network.routes(self, open: Lineup, way: Way, starts: [Pipe]) -> Routes {
 
   // No route is missed.
   claim every start in starts { result.has(start) }
-  claim every route: [Pipe] {
-    if @is_route(open, way, route) and starts.has(route[0]) { result.has(route[route.size - 1]) }
+  claim every start in starts {
+    every pipe: Pipe {
+      if @has_route(open, way, start, pipe) { result.has(pipe) }
+    }
   }
 
   var found: Routes = Map()
@@ -102,12 +117,7 @@ pub fn Network.routes(self, open: Lineup, way: Way, starts: [Pipe]) -> Routes {
     searched += 1
   }
 
-  prove every route: [Pipe] {
-    if @is_route(open, way, route) and found.has(route[0]) { found.has(route[route.size - 1]) }
-  } by {
-    stays_inside(self, open, way, found, route, route.size - 1)
-  }
-
+  proof routes_stay_in(self, open, way, pipe => found.has(pipe))
   found
 }
 
@@ -123,43 +133,5 @@ pub fn Network.reached(self, open: Lineup, way: Way, starts: [Pipe]) -> Set<Pipe
 spec fn covers(found: Routes, links: [Link], open: Lineup, way: Way, pipe: Pipe) -> Bool {
   every link in links {
     if link.beyond(open, way, pipe) is some(next) { found.has(next) }
-  }
-}
-
-proof fn stays_inside(
-  network: Network,
-  open: Lineup,
-  way: Way,
-  found: Routes,
-  route: [Pipe],
-  at: Int,
-) {
-  require every pipe, _ in found { covers(found, network.links, open, way, pipe) }
-  require network.is_route(open, way, route) and found.has(route[0]) and 0 <= at < route.size
-
-  claim found.has(route[at])
-
-  if at > 0 { stays_inside(network, open, way, found, route, at - 1) }
-}
-
-// A search against the flow finds the same routes as a search with it.
-pub proof fn routes_reverse(network: Network, open: Lineup, from: Pipe, to: Pipe) {
-  claim network.has_route(open, :downstream, from, to)
-    == network.has_route(open, :upstream, to, from)
-
-  prove every route: [Pipe] {
-    if network.is_route(open, :downstream, route) {
-      network.has_route(open, :upstream, route[route.size - 1], route[0])
-    }
-  } by {
-    prove network.is_route(open, :upstream, route.reversed())
-  }
-
-  prove every route: [Pipe] {
-    if network.is_route(open, :upstream, route) {
-      network.has_route(open, :downstream, route[route.size - 1], route[0])
-    }
-  } by {
-    prove network.is_route(open, :downstream, route.reversed())
   }
 }

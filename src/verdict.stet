@@ -16,6 +16,11 @@ pub fn hazards(water: Water) -> List<Hazard> {
   claim if is_fed(network, water.open, network.hose) { not result.is_empty() }
   claim every hazard in result { explains(water, hazard) }
 
+  // The hose isn't safe while a pipe that holds pressure has an open route to it.
+  claim every pipe in water.pressurized {
+    if network.has_route(water.open, :downstream, pipe, network.hose) { not result.is_empty() }
+  }
+
   // No source is left out.
   claim every source in network.sources {
     if source.is_on(water.open)

@@ -1,5 +1,5 @@
 // Which pipes hold pressure, and how that changes as valves, drains and pumps are worked.
-import ./network { Label, Lineup, Network, Pipe }
+import ./network { Label, Lineup, Network, Pipe, route_extends, routes_stay_in }
 
 // Opens or shuts a valve or a drain, or starts or stops a pump.
 pub data Move { label: Label, opens: Bool }
@@ -15,6 +15,13 @@ pub type Water {
   // Whatever a source can reach is under pressure, even if a drain is open there.
   claim every pipe: Pipe {
     if is_fed(@network, @open, pipe) { @pressurized.has(pipe) }
+  }
+
+  // Pressure never stops at a valve that lets it through, whether it's fed or only trapped.
+  claim every from in @pressurized {
+    every to: Pipe {
+      if @network.flows(@open, from, to) { @pressurized.has(to) }
+    }
   }
 
 pub spec fn is_fed(network: Network, open: Lineup, pipe: Pipe) -> Bool {
@@ -33,6 +40,12 @@ pub spec fn is_drained(network: Network, open: Lineup, pipe: Pipe) -> Bool {
   }
 }
 
+// Whether a pipe has pressure in this lineup, if the pipes in `held` had it just before.
+pub spec fn has_pressure(network: Network, open: Lineup, held: Set<Pipe>, pipe: Pipe) -> Bool {
+  is_reached = any from in held { network.has_route(open, :downstream, from, pipe) }
+  is_fed(network, open, pipe) or (is_reached and not is_drained(network, open, pipe))
+}
+
 // The plant as it usually runs.
 pub fn Water.new(network: Network) -> Water {
   open = network.usual_lineup
@@ -43,6 +56,10 @@ pub fn Water.apply(edit self, move: Move) {
   claim identical(@network, old @network)
   claim every label: Label {
     @open.has(label) == if label == move.label { move.opens } else { (old @open).has(label) }
+  }
+
+  claim every pipe: Pipe {
+    @pressurized.has(pipe) == has_pressure(@network, @open, old @pressurized, pipe)
   }
 
   // Pressure stays until it's drained.
@@ -76,19 +93,41 @@ pub fn Water.dry_machines(self) -> List<Label> {
 
 pub fn Water.is_hose_safe(self) -> Bool {
   claim if result { not is_fed(@network, @open, @network.hose) }
+  claim every pipe in @pressurized {
+    if result {
+      not @network.has_route(@open, :downstream, pipe, @network.hose)
+    }
+  }
 
+  proof routes_stay_in(@network, @open, :downstream, pipe => @pressurized.has(pipe))
   not @pressurized.has(@network.hose)
 }
 
 // Trapped pressure spreads before it drains, so a surge can lodge behind a one-way valve.
 fn settle(network: Network, open: Lineup, held: Set<Pipe>) -> Set<Pipe> {
+  claim every pipe: Pipe { result.has(pipe) == has_pressure(network, open, held, pipe) }
   claim every pipe: Pipe {
     if is_fed(network, open, pipe) { result.has(pipe) }
+  }
+
+  claim every from in result {
+    every to: Pipe {
+      if network.flows(open, from, to) { result.has(to) }
+    }
   }
 
   claim every pipe in held { result.has(pipe) or is_drained(network, open, pipe) }
   claim every pipe in result {
     is_fed(network, open, pipe) or not is_drained(network, open, pipe)
+  }
+
+  prove every from: Pipe, to: Pipe {
+    if network.flows(open, from, to) and has_pressure(network, open, held, from) {
+      has_pressure(network, open, held, to)
+    }
+  } by {
+    route_extends(network, open, :downstream, from, to)
+    route_extends(network, open, :upstream, to, from)
   }
 
   fed = fed_pipes(network, open)

@@ -1,0 +1,64 @@
+// Facts about routes through a network, for the proofs.
+part of network
+
+pub proof fn joins_its_ends(network: Network, open: Lineup, way: Way, trail: Trail) {
+  require network.is_route(open, way, trail.pipes)
+
+  claim network.has_route(open, way, trail.pipes[0], trail.pipes[trail.pipes.size - 1])
+}
+
+// A route can be carried one step further.
+pub proof fn route_extends(network: Network, open: Lineup, way: Way, from: Pipe, to: Pipe) {
+  require network.is_step(open, way, from, to)
+
+  claim every start: Pipe {
+    if network.has_route(open, way, start, from) { network.has_route(open, way, start, to) }
+  }
+
+  prove every trail: Trail, start: Pipe {
+    if network.leads(open, way, trail.pipes, start, from) {
+      network.has_route(open, way, start, to)
+    }
+  } by {
+    joins_its_ends(network, open, way, Trail { pipes: trail.pipes + [to] })
+  }
+}
+
+// If no step leads out of some pipes, then no route does.
+pub proof fn routes_stay_in(network: Network, open: Lineup, way: Way, is_inside: fn(Pipe) -> Bool) {
+  require every from: Pipe, to: Pipe {
+    if is_inside(from) and network.is_step(open, way, from, to) { is_inside(to) }
+  }
+
+  claim every from: Pipe, to: Pipe {
+    if is_inside(from) and network.has_route(open, way, from, to) { is_inside(to) }
+  }
+
+  prove every trail: Trail, from: Pipe, to: Pipe {
+    if is_inside(from) and network.leads(open, way, trail.pipes, from, to) { is_inside(to) }
+  } by {
+    prove every at in 0..trail.pipes.size { is_inside(trail.pipes[at]) }
+  }
+}
+
+// A search against the flow finds the same routes as a search with it.
+pub proof fn routes_reverse(network: Network, open: Lineup, from: Pipe, to: Pipe) {
+  claim network.has_route(open, :downstream, from, to)
+    == network.has_route(open, :upstream, to, from)
+
+  prove every trail: Trail {
+    if network.leads(open, :downstream, trail.pipes, from, to) {
+      network.has_route(open, :upstream, to, from)
+    }
+  } by {
+    joins_its_ends(network, open, :upstream, Trail { pipes: trail.pipes.reversed() })
+  }
+
+  prove every trail: Trail {
+    if network.leads(open, :upstream, trail.pipes, to, from) {
+      network.has_route(open, :downstream, from, to)
+    }
+  } by {
+    joins_its_ends(network, open, :downstream, Trail { pipes: trail.pipes.reversed() })
+  }
+}
