@@ -1,22 +1,48 @@
 // The trainee's work so far: what she has turned, and what she has tagged.
 import ./network { Label, Network }
-import ./water { Move, Water }
+import ./water { Move, Water, is_drained }
 
 pub type Job {
   pub readonly water: Water,
   pub readonly tags: Set<Label> = Set(),
   pub readonly moves: List<Move> = [],
 }
+  // The record is true and complete: replaying it gives the water as it is now.
+  claim any start: Water { start.is_untouched() and start.leads_to(@moves, @water) }
+
+  // Nothing that's tagged moves.
+  claim every method {
+    every tag in old @tags { @water.open.has(tag) == (old @water).open.has(tag) }
+  }
+
+  // Pressure stays until it's drained.
+  claim every method {
+    every pipe in (old @water).pressurized {
+      @water.pressurized.has(pipe) or is_drained(@water.network, @water.open, pipe)
+    }
+  }
+
+  claim every method { identical(@water.network, (old @water).network) }
 
 pub data Tagged {}
 
-pub fn Job.new(network: Network) -> Job { Job { water: Water.new(network) } }
+pub fn Job.new(network: Network) -> Job {
+  claim identical(result.water.network, network) and result.water.is_untouched()
+  claim result.tags.is_empty() and result.moves.is_empty()
+
+  Job { water: Water.new(network) }
+}
 
 // Turns a valve, a drain or a pump's switch to its other position.
 pub fn Job.turn(edit self, label: Label) {
+  spec turning = Move { label, opens: not (old @water).open.has(label) }
+
   claim fails == (old @tags).has(label)
   claim if fails { identical(self, old self) }
   claim if succeeds { @water.open.has(label) != (old @water).open.has(label) }
+  claim if succeeds {
+    @water.follows(old @water, turning) and @moves == old @moves + [turning]
+  }
 
   // Nothing that's tagged moves, or loses its tag.
   claim every tag in old @tags {
@@ -31,7 +57,8 @@ pub fn Job.turn(edit self, label: Label) {
 }
 
 pub fn Job.toggle_tag(edit self, label: Label) {
-  claim identical(@water, old @water)
+  claim identical(self, Job { ..old self, tags: @tags })
+  claim every tag: Label { (@tags.has(tag) != (old @tags).has(tag)) == (tag == label) }
 
   if not @tags.swap_remove(label) { @tags.add(label) }
 }

@@ -46,21 +46,49 @@ pub spec fn has_pressure(network: Network, open: Lineup, held: Set<Pipe>, pipe: 
   is_fed(network, open, pipe) or (is_reached and not is_drained(network, open, pipe))
 }
 
-// The plant as it usually runs.
+// Whether this is the plant as it usually runs, with no pressure trapped anywhere.
+pub spec fn Water.is_untouched(self) -> Bool {
+  (every label: Label { @open.has(label) == @network.usual_lineup.has(label) })
+    and every pipe: Pipe { @pressurized.has(pipe) == is_fed(@network, @open, pipe) }
+}
+
+// Whether this is what one move makes of `earlier`.
+pub spec fn Water.follows(self, earlier: Water, move: Move) -> Bool {
+  is_turned = every label: Label {
+    @open.has(label) == if label == move.label { move.opens } else { earlier.open.has(label) }
+  }
+
+  is_settled = every pipe: Pipe {
+    @pressurized.has(pipe) == has_pressure(@network, @open, earlier.pressurized, pipe)
+  }
+
+  identical(@network, earlier.network) and is_turned and is_settled
+}
+
+// Whether making these moves, one after another, leaves the plant as `end` is.
+pub spec fn Water.leads_to(self, moves: [Move], end: Water) -> Bool {
+  last = moves.last() else return @is_like(end)
+  any earlier: Water {
+    @leads_to(moves[..moves.size - 1], earlier) and end.follows(earlier, last)
+  }
+}
+
+// Whether the two differ only in the order of their sets.
+pub spec fn Water.is_like(self, other: Water) -> Bool {
+  identical(@network, other.network)
+    and (every label: Label { @open.has(label) == other.open.has(label) })
+    and every pipe: Pipe { @pressurized.has(pipe) == other.pressurized.has(pipe) }
+}
+
 pub fn Water.new(network: Network) -> Water {
+  claim identical(result.network, network) and result.is_untouched()
+
   open = network.usual_lineup
   Water { network, open, pressurized: settle(network, open, Set()) }
 }
 
 pub fn Water.apply(edit self, move: Move) {
-  claim identical(@network, old @network)
-  claim every label: Label {
-    @open.has(label) == if label == move.label { move.opens } else { (old @open).has(label) }
-  }
-
-  claim every pipe: Pipe {
-    @pressurized.has(pipe) == has_pressure(@network, @open, old @pressurized, pipe)
-  }
+  claim @follows(old self, move)
 
   // Pressure stays until it's drained.
   claim every pipe in old @pressurized {
@@ -77,8 +105,15 @@ pub fn Water.apply(edit self, move: Move) {
 }
 
 pub fn Water.after(self, moves: [Move]) -> Water {
+  claim @leads_to(moves, result)
+
   var later = self
-  for move in moves { later.apply(move) }
+  for done, move in moves {
+    invariant @leads_to(moves[..done], later)
+
+    later.apply(move)
+  }
+
   later
 }
 
