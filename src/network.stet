@@ -30,6 +30,14 @@ pub data Network {
   usual_lineup: Lineup = Set(),
 }
 
+// Whether turning one valve, pump or drain leaves all the others alone.
+pub fn Network.has_unique_labels(self) -> Bool {
+  @links.all(link => @links.all(other => other.label != link.label or other == link))
+    and @links.all(link => @sources.all(source => source.label != link.label))
+    and @links.all(link => @drains.all(drain => drain.label != link.label))
+    and @sources.all(source => @drains.all(drain => drain.label != source.label))
+}
+
 pub type Way = downstream | upstream
 
 // For each pipe that a search has reached, the pipes that it went through to get there.
@@ -91,6 +99,10 @@ pub fn Network.routes(self, open: Lineup, way: Way, starts: [Pipe]) -> Routes {
 
   // No route is missed.
   claim every start in starts { result.has(start) }
+  claim every from: Pipe, to: Pipe {
+    if result.has(from) and @is_step(open, way, from, to) { result.has(to) }
+  }
+
   claim every start in starts {
     every pipe: Pipe {
       if @has_route(open, way, start, pipe) { result.has(pipe) }
@@ -124,6 +136,13 @@ pub fn Network.routes(self, open: Lineup, way: Way, starts: [Pipe]) -> Routes {
 pub fn Network.reached(self, open: Lineup, way: Way, starts: [Pipe]) -> Set<Pipe> {
   claim every pipe: Pipe {
     result.has(pipe) == any start in starts { @has_route(open, way, start, pipe) }
+  }
+
+  claim every start in starts { result.has(start) }
+  claim every from in result {
+    every to: Pipe {
+      if @is_step(open, way, from, to) { result.has(to) }
+    }
   }
 
   Set.of(@routes(open, way, starts).keys())

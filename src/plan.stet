@@ -1,12 +1,27 @@
 // The textbook way to make a hose safe: shut the nearest valves all round it, and open a drain.
-import ./network { Label, Network, Pipe }
-import ./water { Move, Water }
+part lemmas/plan
+
+import ./network {
+  Label, Lineup, Link, Network, Outlet, Pipe, Trail, joins_its_ends, routes_reverse, routes_stay_in,
+}
+import ./water { Move, Water, is_fed }
+
+// Whether these moves leave the hose with no pressure, whatever state the plant was in.
+pub spec fn always_works(network: Network, moves: [Move]) -> Bool {
+  every start: Water, end: Water {
+    if identical(start.network, network) and start.leads_to(moves, end) {
+      not end.pressurized.has(network.hose)
+    }
+  }
+}
 
 // Returns moves that make the hose safe whatever was done before them, so some may change nothing.
 // They take water only from machines that would lose it however the hose was cut off. Returns none
 // if the nearest route to each drain would cost more machines than that, or can't be cut off.
 pub fn find(network: Network) -> List<Move>? {
-  claim if result is some(moves) { Water.new(network).after(moves).is_hose_safe() }
+  require network.has_unique_labels()
+
+  claim if result is some(moves) { always_works(network, moves) }
 
   start = Water.new(network)
   unavoidable = start.after(try cut_off(network, [network.hose])).dry_machines()
@@ -15,7 +30,9 @@ pub fn find(network: Network) -> List<Move>? {
   for pipe, route in ways_out {
     drain = network.drains.first_where(drain => drain.pipe == pipe) else continue
     shut = cut_off(network, route) else continue
-    moves = shut + open_between(network, route) + [Move.open(drain.label)]
+    opened = open_between(network, route)
+    proof plan_works(network, every_valve, route, drain, shut, opened)
+    moves = shut + opened + [Move.open(drain.label)]
     end = start.after(moves)
     if end.is_hose_safe() and end.dry_machines() == unavoidable { return moves }
   }
@@ -25,6 +42,8 @@ pub fn find(network: Network) -> List<Move>? {
 
 // Nothing can stop a one-way valve, so whatever feeds these pipes through one is cut off with them.
 fn cut_off(network: Network, pipes: [Pipe]) -> List<Move>? {
+  claim if result is some(moves) { cuts_off(network, moves, pipes) }
+
   section = network.reached(Set(), :upstream, pipes)
   sources = network.sources.filter(source => section.has(source.pipe))
   if sources.any(source => not source.is_pump) { return none }
@@ -32,10 +51,23 @@ fn cut_off(network: Network, pipes: [Pipe]) -> List<Move>? {
   boundary = network.links.filter(
     link => not link.is_one_way and section.has(link.from) != section.has(link.to)
   )
-  sources.map(pump => Move.shut(pump.label)) + boundary.map(valve => Move.shut(valve.label))
+  moves = sources.map(pump => Move.shut(pump.label)) + boundary.map(valve => Move.shut(valve.label))
+  prove every open: Lineup {
+    if every move in moves { not open.has(move.label) } {
+      every pipe in pipes { not is_fed(network, open, pipe) }
+    }
+  } by {
+    prove every source in sources { not open.has(source.label) }
+    prove every link in boundary { not open.has(link.label) }
+    section_is_unfed(network, open, section)
+  }
+
+  moves
 }
 
 fn open_between(network: Network, pipes: [Pipe]) -> List<Move> {
+  claim opens_up(network, result, pipes)
+
   inner = network.links.filter(
     link => not link.is_one_way and pipes.has(link.from) and pipes.has(link.to)
   )

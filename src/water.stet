@@ -67,6 +67,16 @@ pub spec fn Water.follows(self, earlier: Water, move: Move) -> Bool {
 
 // Whether making these moves, one after another, leaves the plant as `end` is.
 pub spec fn Water.leads_to(self, moves: [Move], end: Water) -> Bool {
+  claim if result { identical(end.network, @network) }
+
+  // Each valve is where one of the moves put it, or else where it was.
+  claim if result {
+    every label: Label {
+      moves.has(Move { label, opens: end.open.has(label) })
+        or (end.open.has(label) == @open.has(label) and every move in moves { move.label != label })
+    }
+  }
+
   last = moves.last() else return @is_like(end)
   any earlier: Water {
     @leads_to(moves[..moves.size - 1], earlier) and end.follows(earlier, last)
