@@ -24,6 +24,8 @@ pub type App {
   // What came of her last action.
   pub readonly notice: Text = "",
 }
+  // She's judged by the real pipes, and never by the drawing's.
+  claim identical(@job.water.network, @plant.actual.network)
 
 // She starts beside the hose.
 pub fn App.new(take plant: Plant) -> App {

@@ -6,13 +6,22 @@ import ./network {
 }
 import ./water { Move, Water, is_fed }
 
-// Whether these moves leave the hose with no pressure, whatever state the plant was in.
-pub spec fn always_works(network: Network, moves: [Move]) -> Bool {
-  every start: Water, end: Water {
-    if identical(start.network, network) and start.leads_to(moves, end) {
-      not end.pressurized.has(network.hose)
-    }
+// Whether these moves leave the hose with no pressure.
+pub spec fn makes_safe(start: Water, moves: [Move]) -> Bool {
+  every end: Water {
+    if start.leads_to(moves, end) { not end.pressurized.has(start.network.hose) }
   }
+}
+
+pub spec fn always_works(network: Network, moves: [Move]) -> Bool {
+  every start: Water {
+    if identical(start.network, network) { makes_safe(start, moves) }
+  }
+}
+
+// The moves that she'd have made if she had never touched these valves and pumps.
+pub spec fn leaving_alone(labels: [Label], moves: [Move]) -> [Move] {
+  moves.filter(move => not labels.has(move.label))
 }
 
 // Returns moves that make the hose safe whatever was done before them, so some may change nothing.
@@ -76,6 +85,12 @@ fn open_between(network: Network, pipes: [Pipe]) -> List<Move> {
 
 // Returns the steps of `plan` that are needed to get from this state to a safe hose.
 pub fn remaining(water: Water, plan: [Move]) -> List<Move> {
+  proved require makes_safe(water, plan)
+
+  claim makes_safe(water, result)
+  claim result.is_empty() == not water.pressurized.has(water.network.hose)
+  claim every move in result { plan.has(move) }
+
   if water.is_hose_safe() { return [] }
   without(plan, needless(water, plan, plan.map(move => move.label)))
 }
@@ -83,13 +98,28 @@ pub fn remaining(water: Water, plan: [Move]) -> List<Move> {
 // Returns candidates that could all have been left alone: if `moves` are made again without them,
 // the hose still ends up safe. Where either of two would do, it returns the earlier.
 pub fn needless(start: Water, moves: [Move], candidates: [Label]) -> List<Label> {
-  claim result.is_empty() or is_safe_without(start, moves, result)
+  claim every label in result { candidates.has(label) }
+  claim if makes_safe(start, moves) or not result.is_empty() {
+    makes_safe(start, leaving_alone(result, moves))
+  }
+
+  // No other candidate could have been left alone as well.
+  claim every label in candidates {
+    result.has(label) or not makes_safe(start, leaving_alone(result + [label], moves))
+  }
 
   var found = List<Label>()
   loop {
     // A shut valve can be in the way of a drain, so leaving one out may free an earlier candidate.
     size_before = found.size
-    for label in candidates {
+    for tried, label in candidates {
+      invariant found.size >= size_before
+      invariant if found.size == size_before {
+        every other in candidates[..tried] {
+          found.has(other) or not makes_safe(start, leaving_alone(found + [other], moves))
+        }
+      }
+
       more = found + [label]
       if not found.has(label) and is_safe_without(start, moves, more) { found = more }
     }
@@ -98,10 +128,14 @@ pub fn needless(start: Water, moves: [Move], candidates: [Label]) -> List<Label>
   }
 }
 
-pub fn is_safe_without(start: Water, moves: [Move], labels: [Label]) -> Bool {
+fn is_safe_without(start: Water, moves: [Move], labels: [Label]) -> Bool {
+  claim result == makes_safe(start, leaving_alone(labels, moves))
+
   start.after(without(moves, labels)).is_hose_safe()
 }
 
 fn without(moves: [Move], labels: [Label]) -> List<Move> {
+  claim result == leaving_alone(labels, moves)
+
   moves.filter(move => not labels.has(move.label))
 }

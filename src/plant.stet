@@ -26,6 +26,7 @@ pub type Plant {
   pub readonly corrections: List<Text>,
   pub readonly textbook: List<Move>,
 }
+  claim plan.always_works(@actual.network, @textbook)
 
 // The same level and number always give the same plant.
 pub fn Plant.generate(level: Level, number: u32) -> Plant {

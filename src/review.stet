@@ -20,12 +20,18 @@ pub data Review {
 pub type Grade = dangerous | untidy | faultless
 
 pub fn Review.of(job: Job, textbook: [Move]) -> Review {
+  proved require plan.always_works(job.water.network, textbook)
+
   claim every hazard in result.hazards { verdict.explains(job.water, hazard) }
   claim result.hazards.is_empty() == not job.water.pressurized.has(job.water.network.hose)
   claim (result.grade() is :dangerous) == job.water.pressurized.has(job.water.network.hose)
   claim if is_fed(job.water.network, job.water.open, job.water.network.hose) {
     result.grade() is :dangerous
   }
+
+  // What she's told to do does make the hose safe, and she's told nothing if it's safe already.
+  claim plan.makes_safe(job.water, result.still_to_do)
+  claim result.still_to_do.is_empty() == not job.water.pressurized.has(job.water.network.hose)
 
   start = Water.new(job.water.network)
   still_to_do = plan.remaining(job.water, textbook)

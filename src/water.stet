@@ -1,5 +1,7 @@
 // Which pipes hold pressure, and how that changes as valves, drains and pumps are worked.
-import ./network { Label, Lineup, Network, Pipe, route_extends, routes_stay_in }
+part lemmas/water
+
+import ./network { Label, Lineup, Network, Pipe, route_extends, routes_carry_over, routes_stay_in }
 
 // Opens or shuts a valve or a drain, or starts or stops a pump.
 pub data Move { label: Label, opens: Bool }
@@ -117,6 +119,11 @@ pub fn Water.apply(edit self, move: Move) {
 pub fn Water.after(self, moves: [Move]) -> Water {
   claim @leads_to(moves, result)
 
+  // The moves have no other outcome.
+  claim every start: Water, end: Water {
+    if start.is_like(self) and start.leads_to(moves, end) { end.is_like(result) }
+  }
+
   var later = self
   for done, move in moves {
     invariant @leads_to(moves[..done], later)
@@ -124,6 +131,7 @@ pub fn Water.after(self, moves: [Move]) -> Water {
     later.apply(move)
   }
 
+  proof replays_agree(moves)
   later
 }
 

@@ -62,3 +62,18 @@ pub proof fn routes_reverse(network: Network, open: Lineup, from: Pipe, to: Pipe
     joins_its_ends(network, open, :downstream, Trail { pipes: trail.pipes.reversed() })
   }
 }
+
+// A lineup that lets water through wherever another does has all of the other's routes.
+pub proof fn routes_carry_over(network: Network, open: Lineup, wider: Lineup) {
+  require every from: Pipe, to: Pipe {
+    if network.flows(open, from, to) { network.flows(wider, from, to) }
+  }
+
+  claim every way: Way, from: Pipe, to: Pipe {
+    if network.has_route(open, way, from, to) { network.has_route(wider, way, from, to) }
+  }
+
+  prove every trail: Trail, way: Way {
+    if network.is_route(open, way, trail.pipes) { network.is_route(wider, way, trail.pipes) }
+  }
+}
