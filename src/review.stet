@@ -3,7 +3,7 @@ import ./job { Job }
 import ./network { Label }
 import ./plan
 import ./verdict { Hazard }
-import ./water { Move, Water, is_fed }
+import ./water { Move, Water, adds_no_pressure, fed_alike, is_fed }
 
 pub data Review {
   hazards: List<Hazard>,
@@ -33,9 +33,52 @@ pub fn Review.of(job: Job, textbook: [Move]) -> Review {
   claim plan.makes_safe(job.water, result.still_to_do)
   claim result.still_to_do.is_empty() == not job.water.pressurized.has(job.water.network.hose)
 
+  // A machine is listed just if it's dry, and the textbook's safe job would have kept it supplied.
+  claim every usual: Water, best: Water {
+    if is_start_of(job, usual) and usual.leads_to(textbook, best) {
+      every label: Label {
+        result.needlessly_dry.has(label) == (job.water.is_dry(label) and not best.is_dry(label))
+      }
+    }
+  }
+
+  // A tag is asked for just where it would protect the hose, and only on what she can tag.
+  claim every label: Label {
+    result.untagged.has(label) == (not job.tags.has(label) and needs_tag(job.water, label))
+  }
+
+  claim every label in result.untagged { job.water.is_shut_off(label) }
+
+  // After a faultless job, nobody can pressurize the hose by turning one thing that has no tag.
+  claim every move: Move, later: Water {
+    if result.grade() is :faultless
+        and not job.tags.has(move.label)
+        and later.follows(job.water, move) {
+      not later.pressurized.has(job.water.network.hose)
+    }
+  }
+
+  prove every move: Move, later: Water {
+    if not move.opens and later.follows(job.water, move) {
+      every pipe in later.pressurized { job.water.pressurized.has(pipe) }
+    }
+  } by {
+    adds_no_pressure(job.water, move, later)
+  }
+
   start = Water.new(job.water.network)
   still_to_do = plan.remaining(job.water, textbook)
-  unavoidable = start.after(textbook).dry_machines()
+  by_the_book = start.after(textbook)
+  prove every usual: Water, best: Water {
+    if is_start_of(job, usual) and usual.leads_to(textbook, best) {
+      every label: Label { best.is_dry(label) == by_the_book.is_dry(label) }
+    }
+  } by {
+    prove usual.is_like(start)
+    fed_alike(by_the_book, best)
+  }
+
+  unavoidable = by_the_book.dry_machines()
 
   // Where she has shut two valves in a row, blame the one that the textbook doesn't use.
   shut =
@@ -46,6 +89,18 @@ pub fn Review.of(job: Job, textbook: [Move]) -> Review {
     needlessly_shut: plan.needless(start, job.moves + still_to_do, shut),
     needlessly_dry: job.water.dry_machines().filter(machine => not unavoidable.has(machine)),
     untagged: untagged(job),
+  }
+}
+
+spec fn is_start_of(job: Job, start: Water) -> Bool {
+  identical(start.network, job.water.network) and start.is_untouched()
+}
+
+// Whether the hose is safe now, and opening or starting this would put pressure on it.
+spec fn needs_tag(water: Water, label: Label) -> Bool {
+  hose = water.network.hose
+  not water.pressurized.has(hose) and any later: Water {
+    later.follows(water, Move { label, opens: true }) and later.pressurized.has(hose)
   }
 }
 
@@ -74,11 +129,33 @@ fn all_hazards(water: Water, still_to_do: [Move]) -> List<Hazard> {
 }
 
 fn untagged(job: Job) -> List<Label> {
+  claim every label: Label {
+    result.has(label) == (not job.tags.has(label) and needs_tag(job.water, label))
+  }
+
+  claim every label in result { job.water.is_shut_off(label) }
+
+  prove every label: Label, later: Water {
+    if later.follows(job.water, Move { label, opens: true }) and not job.water.is_shut_off(label) {
+      every pipe in later.pressurized { job.water.pressurized.has(pipe) }
+    }
+  } by {
+    adds_no_pressure(job.water, Move { label, opens: true }, later)
+  }
+
+  prove every label: Label {
+    if needs_tag(job.water, label) { job.water.is_shut_off(label) }
+  }
+
   if not job.water.is_hose_safe() { return [] }
 
   network = job.water.network
   labels = network.links.map(link => link.label) + network.sources.map(source => source.label)
-  labels.filter(
-    label => not job.tags.has(label) and not job.water.after([Move.open(label)]).is_hose_safe()
-  )
+  labels.filter(label => not job.tags.has(label) and would_pressurize(job.water, label))
+}
+
+fn would_pressurize(water: Water, label: Label) -> Bool {
+  claim if not water.pressurized.has(water.network.hose) { result == needs_tag(water, label) }
+
+  not water.after([Move.open(label)]).is_hose_safe()
 }

@@ -54,6 +54,19 @@ pub spec fn Water.is_untouched(self) -> Bool {
     and every pipe: Pipe { @pressurized.has(pipe) == is_fed(@network, @open, pipe) }
 }
 
+// Whether this is a hand valve that's shut, or a pump that's stopped.
+pub spec fn Water.is_shut_off(self, label: Label) -> Bool {
+  is_valve = any link in @network.links { link.label == label and not link.is_one_way }
+  is_pump = any source in @network.sources { source.label == label and source.is_pump }
+  (is_valve or is_pump) and not @open.has(label)
+}
+
+pub spec fn Water.is_dry(self, label: Label) -> Bool {
+  any machine in @network.machines {
+    machine.label == label and not is_fed(@network, @open, machine.pipe)
+  }
+}
+
 // Whether this is what one move makes of `earlier`.
 pub spec fn Water.follows(self, earlier: Water, move: Move) -> Bool {
   is_turned = every label: Label {
@@ -95,6 +108,11 @@ pub spec fn Water.is_like(self, other: Water) -> Bool {
 pub fn Water.new(network: Network) -> Water {
   claim identical(result.network, network) and result.is_untouched()
 
+  claim every other: Water {
+    if identical(other.network, network) and other.is_untouched() { other.is_like(result) }
+  }
+
+  proof starts_agree()
   open = network.usual_lineup
   Water { network, open, pressurized: settle(network, open, Set()) }
 }
@@ -136,10 +154,16 @@ pub fn Water.after(self, moves: [Move]) -> Water {
 }
 
 // The pipes that a source can reach now.
-pub fn Water.fed(self) -> Set<Pipe> { fed_pipes(@network, @open) }
+pub fn Water.fed(self) -> Set<Pipe> {
+  claim every pipe: Pipe { result.has(pipe) == is_fed(@network, @open, pipe) }
+
+  fed_pipes(@network, @open)
+}
 
 // The machines that no source can reach now.
 pub fn Water.dry_machines(self) -> List<Label> {
+  claim every label: Label { result.has(label) == @is_dry(label) }
+
   fed = @fed()
   @network.machines.filter(machine => not fed.has(machine.pipe)).map(machine => machine.label)
 }

@@ -1,6 +1,26 @@
 // Facts about replaying moves, for the proofs.
 part of water
 
+proof fn starts_agree() {
+  claim every start: Water, other: Water {
+    if start.is_untouched() and other.is_untouched() and identical(start.network, other.network) {
+      other.is_like(start)
+    }
+  } by {
+    routes_carry_over(start.network, start.open, other.open)
+    routes_carry_over(start.network, other.open, start.open)
+  }
+}
+
+pub proof fn fed_alike(water: Water, other: Water) {
+  require other.is_like(water)
+
+  claim every label: Label { other.is_dry(label) == water.is_dry(label) }
+
+  routes_carry_over(water.network, water.open, other.open)
+  routes_carry_over(water.network, other.open, water.open)
+}
+
 proof fn moves_agree(
   earlier: Water,
   other_earlier: Water,
@@ -44,4 +64,14 @@ proof fn replays_agree(moves: [Move]) {
   } by {
     moves_agree(earlier, other_earlier, last, end, other_end)
   }
+}
+
+// Only opening a shut hand valve, or starting a stopped pump, can put pressure anywhere new.
+pub proof fn adds_no_pressure(earlier: Water, move: Move, end: Water) {
+  require end.follows(earlier, move) and not (move.opens and earlier.is_shut_off(move.label))
+
+  claim every pipe in end.pressurized { earlier.pressurized.has(pipe) }
+
+  routes_carry_over(end.network, end.open, earlier.open)
+  routes_stay_in(end.network, earlier.open, :downstream, pipe => earlier.pressurized.has(pipe))
 }
