@@ -2,7 +2,8 @@
 part lemmas/plan
 
 import ./network {
-  Label, Lineup, Link, Network, Outlet, Pipe, Trail, joins_its_ends, routes_reverse, routes_stay_in,
+  Label, Lineup, Link, Network, Outlet, Pipe, Trail, joins_its_ends, routes_carry_over,
+  routes_reverse, routes_stay_in,
 }
 import ./water { Move, Water, is_fed }
 
@@ -22,6 +23,23 @@ pub spec fn always_works(network: Network, moves: [Move]) -> Bool {
 // The moves that she'd have made if she had never touched these valves and pumps.
 pub spec fn leaving_alone(labels: [Label], moves: [Move]) -> [Move] {
   moves.filter(move => not labels.has(move.label))
+}
+
+// Whether all of these could be opened or started, and still no source would reach the hose.
+pub spec fn holds_back_no_source(water: Water, labels: [Label]) -> Bool {
+  every open: Lineup {
+    if every label in open { water.open.has(label) or labels.has(label) } {
+      not is_fed(water.network, open, water.network.hose)
+    }
+  }
+}
+
+pub spec fn can_be_reopened(start: Water, moves: [Move], labels: [Label]) -> Bool {
+  every end: Water {
+    if start.leads_to(moves, end) and every label in labels { start.open.has(label) } {
+      holds_back_no_source(end, labels)
+    }
+  }
 }
 
 // Returns moves that make the hose safe whatever was done before them, so some may change nothing.
@@ -103,6 +121,8 @@ pub fn needless(start: Water, moves: [Move], candidates: [Label]) -> List<Label>
     makes_safe(start, leaving_alone(result, moves))
   }
 
+  claim result.is_empty() or can_be_reopened(start, moves, result)
+
   // No other candidate could have been left alone as well.
   claim every label in candidates {
     result.has(label) or not makes_safe(start, leaving_alone(result + [label], moves))
@@ -130,8 +150,11 @@ pub fn needless(start: Water, moves: [Move], candidates: [Label]) -> List<Label>
 
 fn is_safe_without(start: Water, moves: [Move], labels: [Label]) -> Bool {
   claim result == makes_safe(start, leaving_alone(labels, moves))
+  claim if result { can_be_reopened(start, moves, labels) }
 
-  start.after(without(moves, labels)).is_hose_safe()
+  spared = start.after(without(moves, labels))
+  proof reopening_feeds_nothing(start, moves, labels, spared)
+  spared.is_hose_safe()
 }
 
 fn without(moves: [Move], labels: [Label]) -> List<Move> {

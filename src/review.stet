@@ -3,7 +3,9 @@ import ./job { Job }
 import ./network { Label }
 import ./plan
 import ./verdict { Hazard }
-import ./water { Move, Water, adds_no_pressure, fed_alike, is_fed }
+import ./water {
+  Move, Water, adds_no_pressure, fed_alike, is_fed, replays_join, replays_start_alike,
+}
 
 pub data Review {
   hazards: List<Hazard>,
@@ -32,6 +34,18 @@ pub fn Review.of(job: Job, textbook: [Move]) -> Review {
   // What she's told to do does make the hose safe, and she's told nothing if it's safe already.
   claim plan.makes_safe(job.water, result.still_to_do)
   claim result.still_to_do.is_empty() == not job.water.pressurized.has(job.water.network.hose)
+
+  // She's blamed only for what she found open and has left shut.
+  claim every label in result.needlessly_shut {
+    job.water.network.usual_lineup.has(label) and not job.water.open.has(label)
+  }
+
+  claim lists_what_was_needless(job, result.still_to_do, result.needlessly_shut)
+
+  // If she puts back all that's listed after a safe job, no source reaches the hose.
+  claim if result.hazards.is_empty() and not result.needlessly_shut.is_empty() {
+    plan.holds_back_no_source(job.water, result.needlessly_shut)
+  }
 
   // A machine is listed just if it's dry, and the textbook's safe job would have kept it supplied.
   claim every usual: Water, best: Water {
@@ -67,6 +81,7 @@ pub fn Review.of(job: Job, textbook: [Move]) -> Review {
   }
 
   start = Water.new(job.water.network)
+  proof replays_start_alike(job.moves)
   still_to_do = plan.remaining(job.water, textbook)
   by_the_book = start.after(textbook)
   prove every usual: Water, best: Water {
@@ -79,14 +94,10 @@ pub fn Review.of(job: Job, textbook: [Move]) -> Review {
   }
 
   unavoidable = by_the_book.dry_machines()
-
-  // Where she has shut two valves in a row, blame the one that the textbook doesn't use.
-  shut =
-    start.open.difference(job.water.open).keys().sorted_by(label => textbook.has(Move.shut(label)))
   Review {
     hazards: all_hazards(job.water, still_to_do),
     still_to_do,
-    needlessly_shut: plan.needless(start, job.moves + still_to_do, shut),
+    needlessly_shut: needlessly_shut(start, job, textbook, still_to_do),
     needlessly_dry: job.water.dry_machines().filter(machine => not unavoidable.has(machine)),
     untagged: untagged(job),
   }
@@ -94,6 +105,22 @@ pub fn Review.of(job: Job, textbook: [Move]) -> Review {
 
 spec fn is_start_of(job: Job, start: Water) -> Bool {
   identical(start.network, job.water.network) and start.is_untouched()
+}
+
+// Whether the finished job would be safe if she had left all of these alone, and wouldn't be if she
+// had also left alone any one other thing that she has shut.
+spec fn lists_what_was_needless(job: Job, still_to_do: [Move], labels: [Label]) -> Bool {
+  any start: Water {
+    is_start_of(job, start) and can_spare_just(start, job.moves + still_to_do, job.water, labels)
+  }
+}
+
+spec fn can_spare_just(start: Water, moves: [Move], now: Water, labels: [Label]) -> Bool {
+  plan.makes_safe(start, plan.leaving_alone(labels, moves)) and every label in start.open {
+    now.open.has(label)
+      or labels.has(label)
+      or not plan.makes_safe(start, plan.leaving_alone(labels + [label], moves))
+  }
 }
 
 // Whether the hose is safe now, and opening or starting this would put pressure on it.
@@ -126,6 +153,28 @@ fn all_hazards(water: Water, still_to_do: [Move]) -> List<Hazard> {
   }
 
   found
+}
+
+fn needlessly_shut(start: Water, job: Job, textbook: [Move], still_to_do: [Move]) -> List<Label> {
+  proved require is_start_of(job, start) and start.leads_to(job.moves, job.water)
+  proved require plan.makes_safe(job.water, still_to_do)
+
+  claim every label in result { start.open.has(label) and not job.water.open.has(label) }
+  claim lists_what_was_needless(job, still_to_do, result)
+  claim if still_to_do.is_empty() and not result.is_empty() {
+    plan.holds_back_no_source(job.water, result)
+  }
+
+  proof replays_join(start, job.moves, job.water, still_to_do)
+  prove plan.makes_safe(start, job.moves + still_to_do)
+
+  // Where she has shut two valves in a row, blame the one that the textbook doesn't use.
+  shut =
+    start.open.difference(job.water.open).keys().sorted_by(label => textbook.has(Move.shut(label)))
+  labels = plan.needless(start, job.moves + still_to_do, shut)
+  prove every label in start.open { job.water.open.has(label) or shut.has(label) }
+  prove can_spare_just(start, job.moves + still_to_do, job.water, labels)
+  labels
 }
 
 fn untagged(job: Job) -> List<Label> {

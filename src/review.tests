@@ -41,6 +41,15 @@ test "shutting everything is safe, and all that wasn't needed is listed" {
   expect review.needlessly_shut == ["V1", "P1"] and review.needlessly_dry == ["E1", "E2"]
 }
 
+test "one needless valve is a fault, even if it starves nothing" {
+  var network = two_source_line()
+  network.links.push(Link { label: "V9", from: 0, to: 1 })
+  network.usual_lineup.add("V9")
+  review = review_of("-V9 -V2 -V3 +D2", "V2 V3", network)
+  expect review.needlessly_dry.is_empty() and review.untagged.is_empty()
+  expect review.needlessly_shut == ["V9"] and review.grade() == :untidy
+}
+
 test "a far valve that does the job isn't needless, but the machine that it starves is listed" {
   review = review_of("-V1 -V3 +D2", "V1 V3")
   expect review.grade() == :untidy

@@ -92,3 +92,42 @@ proof fn plan_works(
     routes_reverse(network, end.open, network.hose, drain.pipe)
   }
 }
+
+// Leaving some valves alone doesn't change where the others end up.
+proof fn others_end_alike(start: Water, moves: [Move], labels: [Label]) {
+  claim every end: Water, other_end: Water, label: Label {
+    if start.leads_to(moves, end) and start.leads_to(leaving_alone(labels, moves), other_end) {
+      other_end.open.has(label)
+        == if labels.has(label) { start.open.has(label) } else { end.open.has(label) }
+    }
+  }
+
+  last = moves.last() else return
+  rest = moves[..moves.size - 1]
+  others_end_alike(start, rest, labels)
+  if labels.has(last.label) {
+    prove leaving_alone(labels, moves) == leaving_alone(labels, rest)
+  } else {
+    prove leaving_alone(labels, moves) == leaving_alone(labels, rest) + [last]
+  }
+}
+
+// If the job is safe with some valves left open, then opening them afterward lets no source in.
+proof fn reopening_feeds_nothing(start: Water, moves: [Move], labels: [Label], spared: Water) {
+  require start.leads_to(leaving_alone(labels, moves), spared)
+
+  claim spared.pressurized.has(start.network.hose) or can_be_reopened(start, moves, labels)
+
+  if spared.pressurized.has(start.network.hose) { return }
+  if any label in labels { not start.open.has(label) } { return }
+
+  others_end_alike(start, moves, labels)
+  prove every end: Water, open: Lineup {
+    if start.leads_to(moves, end)
+        and every label in open { end.open.has(label) or labels.has(label) } {
+      not is_fed(end.network, open, end.network.hose)
+    }
+  } by {
+    routes_carry_over(end.network, open, spared.open)
+  }
+}

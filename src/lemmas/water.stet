@@ -75,3 +75,26 @@ pub proof fn adds_no_pressure(earlier: Water, move: Move, end: Water) {
   routes_carry_over(end.network, end.open, earlier.open)
   routes_stay_in(end.network, earlier.open, :downstream, pipe => earlier.pressurized.has(pipe))
 }
+
+pub proof fn replays_join(start: Water, first: [Move], middle: Water, second: [Move]) {
+  require start.leads_to(first, middle)
+
+  claim every end: Water {
+    if start.leads_to(first + second, end) { middle.leads_to(second, end) }
+  }
+
+  if second.size == 0 {
+    replays_agree(first)
+  } else {
+    replays_join(start, first, middle, second[..second.size - 1])
+    prove (first + second)[..first.size + second.size - 1] == first + second[..second.size - 1]
+  }
+}
+
+pub proof fn replays_start_alike(moves: [Move]) {
+  claim every start: Water, other: Water, end: Water {
+    if other.is_like(start) and other.leads_to(moves, end) { start.leads_to(moves, end) }
+  }
+
+  if moves.size > 0 { replays_start_alike(moves[..moves.size - 1]) }
+}
