@@ -7,6 +7,7 @@ import ./network { Pipe }
 import ./piping { Fitting }
 import ./plant { Level, Plant }
 import ./review { Review }
+import ./water { Move }
 
 pub type Page = briefing | floor | drawing | verdict_map(Review) | report(Review)
 
@@ -27,6 +28,19 @@ pub type App {
   // She's judged by the real pipes, and never by the drawing's.
   claim identical(@job.water.network, @plant.actual.network)
 
+  // A verdict that's on the screen is never out of date.
+  claim is_current(@page, @job, @plant.textbook)
+
+  // Nothing that's tagged moves, and no pressure is lost but by a drain, until she starts afresh.
+  claim every method except [start_again, next_plant] { @job.can_follow(old @job) }
+
+pub spec fn is_current(page: Page, job: Job, textbook: [Move]) -> Bool {
+  match page {
+    :verdict_map(review) | :report(review) => review == Review.of(job, textbook)
+    :briefing | :floor | :drawing => true
+  }
+}
+
 // She starts beside the hose.
 pub fn App.new(take plant: Plant) -> App {
   spot = plant.actual.piping.hose_spot()
@@ -43,6 +57,8 @@ pub fn App.next_plant(edit self, level: Level) {
 }
 
 pub fn App.go_to(edit self, take page: Page) {
+  proved require is_current(page, @job, @plant.textbook)
+
   @page = page
   @cursor = @spot
   @notice = ""
@@ -77,6 +93,8 @@ fn App.control_here(self) -> Fitting? {
 }
 
 pub fn App.turn(edit self) {
+  proved require @page is :floor
+
   fitting = @control_here() else {
     @notice = "Only a hand valve, a drain or a pump can be turned."
     return
@@ -102,6 +120,8 @@ pub fn App.turn(edit self) {
 }
 
 pub fn App.toggle_tag(edit self) {
+  proved require @page is :floor
+
   fitting = @control_here() else {
     @notice = "Only a hand valve, a drain or a pump can be tagged."
     return

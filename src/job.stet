@@ -10,19 +10,18 @@ pub type Job {
   // The record is true and complete: replaying it gives the water as it is now.
   claim any start: Water { start.is_untouched() and start.leads_to(@moves, @water) }
 
-  // Nothing that's tagged moves.
-  claim every method {
-    every tag in old @tags { @water.open.has(tag) == (old @water).open.has(tag) }
+  claim every method { @can_follow(old self) }
+
+// Whether it's the same plant, nothing that was tagged has moved, and only a drain has let any
+// pressure go.
+pub spec fn Job.can_follow(self, earlier: Job) -> Bool {
+  obeys_tags = every tag in earlier.tags { @water.open.has(tag) == earlier.water.open.has(tag) }
+  keeps_pressure = every pipe in earlier.water.pressurized {
+    @water.pressurized.has(pipe) or is_drained(@water.network, @water.open, pipe)
   }
 
-  // Pressure stays until it's drained.
-  claim every method {
-    every pipe in (old @water).pressurized {
-      @water.pressurized.has(pipe) or is_drained(@water.network, @water.open, pipe)
-    }
-  }
-
-  claim every method { identical(@water.network, (old @water).network) }
+  identical(@water.network, earlier.water.network) and obeys_tags and keeps_pressure
+}
 
 pub data Tagged {}
 

@@ -25,6 +25,7 @@ pub fn Review.of(job: Job, textbook: [Move]) -> Review {
   proved require plan.always_works(job.water.network, textbook)
 
   claim every hazard in result.hazards { verdict.explains(job.water, hazard) }
+  claim verdict.names_every_source(job.water, result.hazards)
   claim result.hazards.is_empty() == not job.water.pressurized.has(job.water.network.hose)
   claim (result.grade() is :dangerous) == job.water.pressurized.has(job.water.network.hose)
   claim if is_fed(job.water.network, job.water.open, job.water.network.hose) {
@@ -142,6 +143,7 @@ pub fn Review.grade(self) -> Grade {
 fn all_hazards(water: Water, still_to_do: [Move]) -> List<Hazard> {
   claim result.is_empty() == not water.pressurized.has(water.network.hose)
   claim every hazard in result { verdict.explains(water, hazard) }
+  claim verdict.names_every_source(water, result)
 
   if water.is_hose_safe() { return [] }
 

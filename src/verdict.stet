@@ -21,13 +21,7 @@ pub fn hazards(water: Water) -> List<Hazard> {
     if network.has_route(water.open, :downstream, pipe, network.hose) { not result.is_empty() }
   }
 
-  // No source is left out.
-  claim every source in network.sources {
-    if source.is_on(water.open)
-        and network.has_route(water.open, :downstream, source.pipe, network.hose) {
-      any hazard in result { hazard.cause is :source(label) and label == source.label }
-    }
-  }
+  claim names_every_source(water, result)
 
   if water.is_hose_safe() { return [] }
 
@@ -83,4 +77,14 @@ pub spec fn explains(water: Water, hazard: Hazard) -> Bool {
   water.network.is_route(water.open, :upstream, hazard.route)
     and hazard.route[0] == water.network.hose
     and ends_at_cause
+}
+
+// Whether each running source that can reach the hose is the cause of one of these.
+pub spec fn names_every_source(water: Water, listed: [Hazard]) -> Bool {
+  every source in water.network.sources {
+    if (not source.is_pump or water.open.has(source.label))
+        and water.network.has_route(water.open, :downstream, source.pipe, water.network.hose) {
+      any hazard in listed { hazard.cause is :source(label) and label == source.label }
+    }
+  }
 }

@@ -39,6 +39,8 @@ fn work_order(edit app: App) {
 }
 
 fn floor(edit app: App) {
+  proved require app.page is :floor
+
   title_bar(app, describe.capitalized(app.plant.building.name_at(app.spot)))
   ui.canvas((edit frame) => scenes.floor(app).draw(edit frame))
   ui.label(describe.spot(app.plant.actual, app.job, app.spot), style: Style { bold: true })
@@ -70,6 +72,8 @@ table grade_color(grade: Grade) -> Color {
 }
 
 fn verdict_map(edit app: App, review: Review) {
+  proved require app.page == :verdict_map(review)
+
   title_bar(app, "The real pipes: {app.plant.building.name_at(app.cursor)}")
   ui.canvas((edit frame) => scenes.verdict(app, review).draw(edit frame))
   headline(review.grade())
@@ -89,6 +93,8 @@ fn headline(grade: Grade) {
 }
 
 fn report_page(edit app: App, review: Review) {
+  proved require app.page == :report(review)
+
   title_bar(app, "The verdict")
   grade = review.grade()
   ui.scroll("report", () => ui.column(gap: 1, padding: (2, 1), () => {
