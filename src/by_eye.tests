@@ -1,84 +1,122 @@
-// Checks the verdict against a model that knows nothing of networks. It follows the characters of
-// the picture from each source, as the trainee's eye would.
-import graph
-import random
-import extra/tui { Frame }
-import ./picture { Scene, columns_per_spot, rows_per_spot }
-import ./plant { Level, Plant }
-import ./verdict
-import ./water { Move, Water }
+// Checks the verdict, and all that she can read on the floor, against pipes traced in the picture.
+import ./describe
+import ./layout { Arm, pipe_name }
+import ./picture { Scene }
+import ./plant { Level }
+import ./scenes
+import ./shift { Declaration, work_shift }
+import ./tracing { Tracing }
 
-// Water that has arrived in a cell, heading n, e, s or w.
-data Drop { column: Int, row: Int, heading: Char }
+test "each line that she can follow on the floor is one pipe, with one name" {
+  set_time_limit(120s)
+  work_shift(each(Level.all), u32(each(100..106)), 0, declaration => {
+    (app, map) = (declaration.app, declaration.map)
+    floor = Tracing.of(Scene { ..scenes.floor(app), known_rooms: app.plant.building.rooms() })
+    expect floor.lines == map.lines and floor.symbols == map.symbols
 
-fn Drop.moved(self, heading: Char) -> Drop {
-  match heading {
-    'n' => Drop { ..self, row: @row - 1, heading }
-    's' => Drop { ..self, row: @row + 1, heading }
-    'w' => Drop { ..self, column: @column - 1, heading }
-    else => Drop { ..self, column: @column + 1, heading }
-  }
+    var traced = Map<Arm, Size>()
+    for line, strokes in map.lines {
+      pipe = declaration.pipe_of(line)
+      expect declaration.line_named(pipe_name(pipe)) == line
+      for stroke in strokes {
+        traced[Arm { spot: stroke.spot, direction: stroke.direction }] = pipe
+        far_end = stroke.spot.step(stroke.direction)
+        traced[Arm { spot: far_end, direction: stroke.direction.opposite() }] = pipe
+      }
+    }
+
+    expect traced == app.plant.actual.pipes
+    for arm, pipe in traced {
+      told = describe.spot(app.plant.actual, app.job, arm.spot)
+      expect told.words().any(word => word.trim_chars(ascii_set(",.")) == pipe_name(pipe))
+    }
+  })
 }
 
-// Water goes straight on along a plain line, and so straight under one that it crosses.
-fn exits(glyph: Char, heading: Char) -> Text {
-  match glyph {
-    '─' | '│' | '═' | '║' => "{heading}"
-    '●' => ""
-    '▲' => "n"
-    '►' => "e"
-    '▼' => "s"
-    '◄' => "w"
-    else => "nesw"
-  }
-}
-
-fn reaches_hose(cells: [List<Char>], source: Drop) -> Bool {
-  wet = graph.reachable([source], drop => {
-    headings = exits(cells[drop.row][drop.column], drop.heading).char_list()
-    headings.map(heading => drop.moved(heading)).filter(next => {
-      glyph = cells[next.row][next.column]
-      is_spot = next.row % rows_per_spot == 0 and next.column % columns_per_spot == 0
-      is_spot or if next.heading is 'n' | 's' { glyph is '│' | '║' } else { glyph is '─' | '═' }
+test "the pressure and the verdict are what can be traced on the screen" {
+  set_time_limit(120s)
+  var outcomes = Set<Text>()
+  work_shift(each(Level.all), u32(each(100..106)), 30, declaration => {
+    expect_true_pressure(declaration)
+    expect_true_causes(declaration)
+    expect_true_routes(declaration)
+    outcomes.add(match declaration.review.hazards.first()?.cause {
+      none => "safe"
+      some(:trapped) => "trapped"
+      some(:source(_)) => "fed"
     })
   })
 
-  wet.any(drop => cells[drop.row][drop.column] == 'H')
+  expect outcomes.size == 3
 }
 
-fn sources_seen_to_reach_hose(plant: Plant, water: Water) -> Int {
-  var frame = Frame.new(picture.size_of(plant.building)), count = 0
-  Scene {
-    building: plant.building,
-    layout: plant.actual,
-    open: water.open,
-    known_rooms: plant.building.rooms(),
-    lit_rooms: [],
-    trainee: plant.building.doors.key_at(0),
-  }.draw(edit frame)
+fn expect_true_pressure(declaration: Declaration) {
+  Declaration { app, review, map, pressurized } = declaration
+  expect app.job.water.pressurized == Set.of(pressurized.map(line => declaration.pipe_of(line)))
+  expect (review.grade() is :dangerous) == pressurized.has(map.hose())
 
-  cells = frame.text().lines().map(line => line.char_list())
-  for row in 0..frame.rows by rows_per_spot {
-    for column, glyph in cells[row] {
-      if glyph is 'M' | 'T' | 'P' and reaches_hose(cells, Drop { column, row, heading: 'n' }) {
-        count += 1
-      }
+  fed = map.fed()
+  for symbol in map.symbols {
+    reading = match symbol.glyph {
+      'Ø' => if pressurized.has(symbol.line()) { "reads 6.0 bar." } else { "reads 0.0 bar." }
+      'Y' if not symbol.is_reversed => "is shut."
+      'Y' => if fed.has(symbol.line()) { "is open and gushing." } else { "is open and dry." }
+      '■' => if fed.has(symbol.line()) { "has water." } else { "has lost its supply." }
+      '○' => "is open."
+      '●' => "is shut."
+      '▲' => "to the north."
+      '►' => "to the east."
+      '▼' => "to the south."
+      '◄' => "to the west."
+      'P' => "is running."
+      'p' => "is stopped."
+      else => continue
+    }
+
+    told = describe.spot(app.plant.actual, app.job, symbol.spot)
+    expect told.contains(" {symbol.label},") and told.ends_with(reading)
+  }
+}
+
+fn expect_true_causes(declaration: Declaration) {
+  Declaration { review, map, pressurized, .. } = declaration
+  reaching = map.running_sources().filter(source => map.flood([source.line()]).has(map.hose()))
+  blamed = review.hazards.filter_map(hazard => if hazard.cause is :source(label) {
+    copy label
+  } else {
+    none
+  })
+
+  expect Set.of(blamed) == Set.of(reaching.map(source => source.label))
+
+  is_trapped = reaching.is_empty() and pressurized.has(map.hose())
+  expect review.hazards.count(hazard => hazard.cause is :trapped) == if is_trapped { 1 } else { 0 }
+}
+
+fn expect_true_routes(declaration: Declaration) {
+  Declaration { review, map, pressurized, .. } = declaration
+  for hazard in review.hazards {
+    route = hazard.route.map(pipe => declaration.line_named(pipe_name(pipe)))
+    expect route[0] == map.hose() and Set.of(route).size == route.size
+    expect route.all(line => pressurized.has(line))
+    for at in 1..route.size {
+      expect not map.valves_passing(route[at], route[at - 1]).is_empty()
+    }
+
+    end = route[route.size - 1]
+    distance = map.flood([end])[map.hose()]
+    expect review.hazards.any(
+      other => other.cause == hazard.cause and other.route.size == distance + 1
+    )
+    match hazard.cause {
+      :source(label) => expect map.labeled(label).line() == end
+      :trapped =>
+        expect pressurized.filter_map(line => map.flood([line]).get(map.hose())).max() == distance
     }
   }
 
-  count
-}
-
-test "the verdict blames as many sources as can be traced to the hose on the screen" {
-  set_time_limit(120s)
-  plant = Plant.generate(each(Level.all), u32(each(100..106)))
-  var rng = random.new(plant.number)
-  controls = plant.actual.piping.fittings.values().filter(fitting => fitting.can_be_turned())
-  isolated = Water.new(plant.actual.network).after(plant.textbook)
-  for trial in 0..30 {
-    slips = rng.sample(controls, trial % 6).map(fitting => fitting.label)
-    water = isolated.after(slips.map(label => Move { label, opens: not isolated.open.has(label) }))
-    blamed = verdict.hazards(water).count(hazard => hazard.cause is :source(_))
-    expect blamed == sources_seen_to_reach_hose(plant, water)
+  on_routes = review.hazards.flat_map(hazard => hazard.route)
+  for line in 0..map.lines.size {
+    expect map.is_drawn_as(line, is_heavy: on_routes.has(declaration.pipe_of(line)))
   }
 }

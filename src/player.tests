@@ -23,21 +23,26 @@ pub fn Player.press(edit self, keys: Str) -> ignorable Text {
 }
 
 pub fn Player.walk_to(edit self, label: Str) -> ignorable Text {
-  var keys = Map<Spot, Text>(), searched = 0
-  keys[@app.spot] = ""
-  while searched < keys.size {
-    spot = keys.key_at(searched)
+  @press(way_to(@app, label).map(direction => ["k", "l", "j", "h"][Int(direction)]).join(""))
+}
+
+pub fn way_to(app: App, label: Str) -> List<Direction> {
+  goal = app.plant.actual.piping.spot_of(label)
+  var ways = Map<Spot, List<Direction>>(), searched = 0
+  ways[app.spot] = []
+  while not ways.has(goal) {
+    spot = ways.key_at(searched)
     for direction in Direction.all {
       next = spot.step(direction)
-      if @app.plant.building.can_stand(next) and not keys.has(next) {
-        keys[next] = keys[spot] + ["k", "l", "j", "h"][Int(direction)]
+      if app.plant.building.can_stand(next) and not ways.has(next) {
+        ways[next] = ways[spot] + [direction]
       }
     }
 
     searched += 1
   }
 
-  @press(keys[@app.plant.actual.piping.spot_of(label)])
+  ways[goal]
 }
 
 // Walks to each of these fittings in turn, and presses the keys there.
