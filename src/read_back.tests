@@ -1,0 +1,162 @@
+// Reads the report's lines back, on plants of each level, and checks each against the pictures.
+import ./plant { Level }
+import ./report { Section }
+import ./scenes
+import ./shift { Declaration, declare, turn, work_shift }
+import ./tracing { Line, Symbol, Tracing }
+
+// What she has in front of her as she reads.
+data Desk { declaration: Declaration, drawing: Tracing, sections: List<Section> }
+
+fn for_each_report(inspect: fn(Desk)) {
+  work_shift(each(Level.all), u32(each(200..204)), 12, declaration => {
+    app = declaration.app
+    sections = report.sections(app.plant, app.job.water, declaration.review)
+    inspect(Desk { declaration, drawing: Tracing.of(scenes.drawing(app)), sections })
+  })
+}
+
+fn Desk.lines_under(self, heading: Str) -> List<Text> {
+  @sections
+    .filter(section => section.heading.starts_with(heading))
+    .flat_map(section => section.lines)
+}
+
+// Finds "valve V8 in the valve pit (not drawn)" on the map, and checks all that it says.
+fn Desk.look_up(self, phrase: Str) -> Symbol {
+  (title, some(place)) = phrase.cut_text(" in the ") else panic("{phrase} names no room")
+  (noun, some(label)) = title.cut_last(' ') else panic("{phrase} has no label")
+  symbol = @declaration.map.labeled(label)
+  expect is_noun_for(symbol.glyph, noun.lower_ascii())
+
+  is_drawn = @drawing.symbols.any(drawn => drawn.spot == symbol.spot and drawn.label == label)
+  room = @declaration.app.plant.building.name_at(symbol.spot)
+  expect place == if is_drawn { room } else { "{room} (not drawn)" }
+  symbol
+}
+
+fn is_noun_for(glyph: Char, noun: Str) -> Bool {
+  match noun {
+    "valve" => glyph is '○' | '●'
+    "one-way valve" => glyph is '▲' | '►' | '▼' | '◄'
+    "drain" => glyph == 'Y'
+    "town main" => glyph == 'M'
+    "roof tank" => glyph == 'T'
+    "well pump" | "sump pump" => glyph is 'P' | 'p'
+    else => glyph == '■'
+  }
+}
+
+fn labels_of(symbols: [Symbol]) -> List<Text> { symbols.map(symbol => symbol.label).sorted() }
+
+// Follows a route's lines from the hose to its cause, and returns it as a summary would put it.
+fn Desk.follow(self, section: Section) -> Text {
+  map = @declaration.map
+  var here: Line = map.hose(), summary = "Hose"
+  for at, line in section.lines {
+    (name, some(padded)) = line.cut(' ') else panic("{line} says nothing")
+    words = padded.trim()
+    expect @declaration.line_named(name) == here and @declaration.pressurized.has(here)
+    summary += " < {name}"
+
+    if at == section.lines.size - 1 { return "{summary} < {@cause(section.heading, here, words)}." }
+
+    (next_name, some(valves)) =
+      words.trim_prefix("joins ").cut_text(" by ") else panic("{line} joins nothing")
+    next = @declaration.line_named(next_name)
+    named = valves.split_text(", and by ").map(phrase => @look_up(phrase))
+    expect labels_of(named) == labels_of(map.valves_passing(next, here))
+    here = next
+  }
+
+  panic("{section.heading} has no lines")
+}
+
+fn Desk.cause(self, heading: Str, end: Line, words: Str) -> Text {
+  if words.strip_prefix("is fed by ") is some(phrase) {
+    source = @look_up(phrase)
+    expect source.line() == end and @declaration.map.running_sources().has(source)
+    expect heading == "From the hose to {phrase.cut_text(" in the ").0}"
+    return source.label
+  }
+
+  expect heading == "From the hose to trapped pressure" and words.starts_with("is closed off")
+  expect not @declaration.map.fed().has(end)
+  "trapped pressure"
+}
+
+test "each failure's lines lead unbroken from the hose to a source or to trapped pressure" {
+  set_time_limit(120s)
+  for_each_report(desk => {
+    Declaration { review, map, pressurized, .. } = desk.declaration
+    routes = desk.sections.filter(section => section.heading.starts_with("From the hose"))
+    followed = routes.map(section => desk.follow(section))
+    is_dangerous = pressurized.has(map.hose())
+    expect report.headline(review.grade())
+      .starts_with(if is_dangerous { "NOT SAFE." } else { "SAFE." })
+    expect followed.any(route => report.summary(review).starts_with(route)) == is_dangerous
+    expect Set.of(followed).size == review.hazards.size
+
+    for source in map.running_sources() {
+      is_blamed = followed.any(route => route.ends_with("< {source.label}."))
+      expect is_blamed == map.flood([source.line()]).has(map.hose())
+    }
+  })
+}
+
+test "doing as the report says makes the hose safe, and no sooner than its last step" {
+  set_time_limit(120s)
+  for_each_report(desk => {
+    var now = desk.declaration
+    for line in desk.lines_under("To make it safe") {
+      expect now.pressurized.has(now.map.hose())
+      (verb, some(phrase)) = line.cut(' ') else panic("{line} says nothing")
+      symbol = desk.look_up(phrase)
+      expect verb == verb_to_turn(symbol.glyph, symbol.is_reversed)
+      turn(edit now.app, symbol.label)
+      now = declare(now.app, now.pressurized)
+    }
+
+    expect not now.pressurized.has(now.map.hose())
+  })
+}
+
+table verb_to_turn(glyph: Char, is_reversed: Bool) -> Str {
+  'P' | _     => "Stop"
+  'p' | _     => "Start"
+  '●' | _     => "Open"
+  'Y' | false => "Open"
+  _   | _     => "Shut"
+}
+
+test "each list of faults names what the review found, and where it is" {
+  set_time_limit(120s)
+  for_each_report(desk => {
+    review = desk.declaration.review
+    expect desk.listed("Shut off unnecessarily") == review.needlessly_shut
+    expect desk.listed("Left without water") == review.needlessly_dry
+    expect desk.listed("Not tagged") == review.untagged
+  })
+}
+
+fn Desk.listed(self, heading: Str) -> List<Text> {
+  @lines_under(heading).map(line => @look_up(line).label)
+}
+
+test "the corrections name what has gone from the drawing, and what it lacks" {
+  set_time_limit(120s)
+  work_shift(each(Level.all), u32(each(200..204)), 0, declaration => {
+    (app, map) = (declaration.app, declaration.map)
+    drawn = labels_of(Tracing.of(scenes.drawing(app)).symbols)
+    real = labels_of(map.symbols)
+    sections = report.sections(app.plant, app.job.water, declaration.review)
+    words =
+      sections[sections.size - 1].lines.join(" ").replace(".", "").words().map(word => copy word)
+    unnamed =
+      (drawn + real).filter(label => drawn.has(label) != real.has(label) and not words.has(label))
+
+    // The new machine's valve goes without saying, and so does a sump pump's one-way valve.
+    letters = unnamed.map(label => label[..1]).join("")
+    expect letters == if words.has("Sump") { "CV" } else { "V" }
+  })
+}
