@@ -106,12 +106,42 @@ test "she can go back and mend a dangerous job, but it's remembered" {
   expect screen.contains(report.headline(:faultless)) and screen.contains("1 dangerous call")
 }
 
+test "a safe job with faults is told so, and what they are" {
+  var player = Player.new(0)
+  player.work("V4 V8 D1 P1", " ")
+  screen = player.work("H1", "\r\r")
+  expect screen.contains("SAFE. The hose comes off dry, but there are faults in the work.")
+  expect screen.contains("Well pump P1 in the store") and not screen.contains("dangerous call")
+}
+
 test "the verdict shows the routes on a map of the whole plant" {
   var player = Player.new(0)
   player.work("V4 D1", " ")
   map = player.work("H1", "\r")
   expect map.contains("Hose < L6 < L3 < L2 < L1 < M1.")
   expect map.contains("P━━━►━━━○━━━━━━━┻━━━┻━━━○") and map.contains("■───────○━")
+}
+
+fn unwrapped(text: Str) -> Text { text.replace("\n", " ").words().list().join(" ") }
+
+test "she can read every line of a long report, and the next one starts at its top" {
+  set_time_limit(120s)
+  var player = Player.new(u32(each(0..3)), :master)
+  top = player.press("\r\r")
+  :report(review) = player.app.page else panic("the report isn't showing")
+  sections = report.sections(player.app.plant, player.app.job.water, review)
+  var unread = sections.flat_map(section => [section.heading] + section.lines), screen = top
+  loop {
+    unread.retain(line => not unwrapped(screen).contains(unwrapped(line)))
+    lower = player.press("\x1b[B")
+    if lower == screen { break }
+    screen = lower
+  }
+
+  expect screen != top
+  expect unread == List<Text>()
+  expect player.press("\x1b") != top
+  expect player.press("\r\r") == top
 }
 
 test "the work order fits on a screen of 80 by 24" {
@@ -128,6 +158,7 @@ test "after a verdict she can start the same plant afresh" {
   player.work("H1", "\r")
   expect player.press("r ") == first_sight
   expect player.app.job.moves.is_empty() and player.app.job.tags.is_empty()
+  expect player.app.dangerous_calls == 0
 }
 
 test "after a verdict she can go on to another plant" {
