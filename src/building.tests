@@ -1,10 +1,12 @@
-fn building_for(seed: u32) -> Building {
+import ./plant { Level }
+
+fn building_for(seed: u32, level: Level = :master) -> Building {
   var rng = random.new(seed)
-  Building.new(4, 3, edit rng)
+  Building.new(level.rooms_across, level.rooms_down, edit rng)
 }
 
 test "all of the floor can be walked to, and nothing outside it" (seed: u32) {
-  building = building_for(seed)
+  building = building_for(seed, each(Level.all))
   walked = graph.reachable([building.middle_of(0)], spot => {
     Direction.all.map(direction => spot.step(direction)).filter(next => building.can_stand(next))
   })

@@ -50,6 +50,15 @@ test "the pressure and the verdict are what can be traced on the screen" {
   expect outcomes.size == 3
 }
 
+test "the verdict on a plant of any number can be traced too" (level: Level, number: u32) {
+  set_time_limit(120s)
+  work_shift(level, number, 6, declaration => {
+    expect_true_pressure(declaration)
+    expect_true_causes(declaration)
+    expect_true_routes(declaration)
+  })
+}
+
 fn expect_true_pressure(declaration: Declaration) {
   Declaration { app, review, map, pressurized } = declaration
   expect app.job.water.pressurized == Set.of(pressurized.map(line => declaration.pipe_of(line)))

@@ -21,7 +21,15 @@ fn review_after(plant: Plant, steps: [Move]) -> Review {
 test "a plant can be done without a fault, but not by trusting its drawing" {
   set_time_limit(120s)
   level = each(Level.all)
-  plant = Plant.generate(level, u32(each(0..24 / level.traps)))
+  expect_fair(Plant.generate(level, u32(each(0..24 / level.traps))))
+}
+
+test "a plant of any number can be done without a fault" (level: Level, number: u32) {
+  set_time_limit(120s)
+  expect_fair(Plant.generate(level, number))
+}
+
+fn expect_fair(plant: Plant) {
   workmanship.expect_legible(plant.building, plant.actual.piping)
   expect plant.corrections.size == plant.level.traps + 1
   expect plant.textbook.all(move => plant.actual.piping.labeled(move.label).can_be_turned())

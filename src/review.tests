@@ -1,4 +1,4 @@
-import ./network { Link, Network }
+import ./network { Link, Network, Outlet }
 import ./samples { Tangle, moves, two_source_line }
 
 fn job_after(network: Network, steps: [Move]) -> Job {
@@ -74,6 +74,44 @@ test "a bypass has its own route, even if its source has a shorter one" {
   network.usual_lineup.add("V9")
   routes = review_of("-V2", "", network).hazards.map(hazard => hazard.route)
   expect routes == [[3, 4], [3, 2, 4]]
+}
+
+test "a valve that only feeds the drain has to be shut, but has no route to the hose" {
+  network = Network { ..two_source_line(), hose: 2, drains: [Outlet { label: "D2", pipe: 3 }] }
+  review = review_of("-V2 +D2", "", network)
+  expect review.still_to_do == moves("-V3")
+  expect review.hazards == [Hazard { cause: :trapped, route: [2] }]
+}
+
+test "there's a route past whatever is still to be shut, if it feeds the hose" (tangle: Tangle) {
+  network = tangle.network()
+  textbook = plan.find(network) else return
+  job = job_after(network, tangle.moves())
+  review = Review.of(job, textbook)
+  to_shut = review.still_to_do.filter(move => not move.opens)
+  for move in to_shut {
+    if not job.water.after(to_shut.filter(other => other != move)).fed().has(network.hose) {
+      continue
+    }
+
+    expect review.hazards.any(hazard => goes_past(network, hazard, move.label))
+  }
+}
+
+fn goes_past(network: Network, hazard: Hazard, label: Label) -> Bool {
+  valve = network.links.first_where(link => link.label == label)
+    else return hazard.cause == :source(label)
+  hazard.route.find(valve.from) is some(from)
+    and hazard.route.find(valve.to) is some(to)
+    and (from - to).abs() == 1
+}
+
+test "doing just what the reviews say, from the start, is faultless" (tangle: Tangle) {
+  network = tangle.network()
+  textbook = plan.find(network) else return
+  var job = job_after(network, Review.of(Job.new(network), textbook).still_to_do)
+  for label in Review.of(job, textbook).untagged { job.toggle_tag(label) }
+  expect Review.of(job, textbook).grade() == :faultless
 }
 
 test "the job is safe without all that's called needless, and needs the rest" (tangle: Tangle) {
