@@ -119,7 +119,6 @@ pub fn Network.routes(self, open: Lineup, way: Way, starts: [Pipe]) -> Routes {
     pipe = found.key_at(searched)
     for link in @links {
       invariant searched < found.size and found.key_at(searched) == pipe
-      invariant every i in 0..searched { covers(found, @links, open, way, found.key_at(i)) }
 
       if link.beyond(open, way, pipe) is some(next) and not found.has(next) {
         found[next] = found[pipe] + [next]

@@ -84,8 +84,6 @@ fn cut_off(network: Network, pipes: [Pipe]) -> List<Move>? {
       every pipe in pipes { not is_fed(network, open, pipe) }
     }
   } by {
-    prove every source in sources { not open.has(source.label) }
-    prove every link in boundary { not open.has(link.label) }
     section_is_unfed(network, open, section)
   }
 
@@ -132,13 +130,8 @@ pub fn needless(start: Water, moves: [Move], candidates: [Label]) -> List<Label>
   loop {
     // A shut valve can be in the way of a drain, so leaving one out may free an earlier candidate.
     size_before = found.size
-    for tried, label in candidates {
+    for label in candidates {
       invariant found.size >= size_before
-      invariant if found.size == size_before {
-        every other in candidates[..tried] {
-          found.has(other) or not makes_safe(start, leaving_alone(found + [other], moves))
-        }
-      }
 
       more = found + [label]
       if not found.has(label) and is_safe_without(start, moves, more) { found = more }

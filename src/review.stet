@@ -4,7 +4,7 @@ import ./network { Label }
 import ./plan
 import ./verdict { Hazard }
 import ./water {
-  Move, Water, adds_no_pressure, fed_alike, is_fed, replays_join, replays_start_alike,
+  Move, Water, adds_no_pressure, dry_alike, is_fed, replays_join, replays_start_alike,
 }
 
 pub data Review {
@@ -90,8 +90,7 @@ pub fn Review.of(job: Job, textbook: [Move]) -> Review {
       every label: Label { best.is_dry(label) == by_the_book.is_dry(label) }
     }
   } by {
-    prove usual.is_like(start)
-    fed_alike(by_the_book, best)
+    dry_alike(by_the_book, best)
   }
 
   unavoidable = by_the_book.dry_machines()
@@ -168,7 +167,6 @@ fn needlessly_shut(start: Water, job: Job, textbook: [Move], still_to_do: [Move]
   }
 
   proof replays_join(start, job.moves, job.water, still_to_do)
-  prove plan.makes_safe(start, job.moves + still_to_do)
 
   // Where she has shut two valves in a row, blame the one that the textbook doesn't use.
   shut =

@@ -143,11 +143,7 @@ pub fn Water.after(self, moves: [Move]) -> Water {
   }
 
   var later = self
-  for done, move in moves {
-    invariant @leads_to(moves[..done], later)
-
-    later.apply(move)
-  }
+  for move in moves { later.apply(move) }
 
   proof replays_agree(moves)
   later

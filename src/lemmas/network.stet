@@ -33,12 +33,6 @@ pub proof fn routes_stay_in(network: Network, open: Lineup, way: Way, is_inside:
   claim every from: Pipe, to: Pipe {
     if is_inside(from) and network.has_route(open, way, from, to) { is_inside(to) }
   }
-
-  prove every trail: Trail, from: Pipe, to: Pipe {
-    if is_inside(from) and network.leads(open, way, trail.pipes, from, to) { is_inside(to) }
-  } by {
-    prove every at in 0..trail.pipes.size { is_inside(trail.pipes[at]) }
-  }
 }
 
 // A search against the flow finds the same routes as a search with it.
@@ -71,9 +65,5 @@ pub proof fn routes_carry_over(network: Network, open: Lineup, wider: Lineup) {
 
   claim every way: Way, from: Pipe, to: Pipe {
     if network.has_route(open, way, from, to) { network.has_route(wider, way, from, to) }
-  }
-
-  prove every trail: Trail, way: Way {
-    if network.is_route(open, way, trail.pipes) { network.is_route(wider, way, trail.pipes) }
   }
 }

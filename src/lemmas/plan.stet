@@ -1,4 +1,4 @@
-// Why the textbook plan works.
+// Why the textbook plan works, and why a needless valve holds back no source.
 part of plan
 
 spec fn is_between(link: Link, pipes: [Pipe]) -> Bool {
@@ -67,14 +67,9 @@ proof fn plan_works(
 
   claim always_works(network, moves)
 
+  // No step undoes another, so each valve in the plan ends up where the plan puts it.
   prove every a in shut {
     a.label != drain.label and every b in opened { a.label != b.label }
-  }
-
-  prove every a in moves {
-    every b in moves {
-      if a.label == b.label { a.opens == b.opens }
-    }
   }
 
   prove every start: Water, end: Water {
@@ -82,13 +77,10 @@ proof fn plan_works(
       not end.pressurized.has(network.hose)
     }
   } by {
-    prove every move in moves { end.open.has(move.label) == move.opens }
-    prove every move in shut { not end.open.has(move.label) }
-    prove every move in opened { end.open.has(move.label) }
-    prove end.open.has(drain.label)
+    // So the route to the drain is cut off from every source, and is open all the way.
     prove every pipe in route { not is_fed(network, end.open, pipe) }
+    prove every move in opened { end.open.has(move.label) }
     prove network.is_route(end.open, :downstream, route)
-    joins_its_ends(network, end.open, :downstream, Trail { pipes: route })
     routes_reverse(network, end.open, network.hose, drain.pipe)
   }
 }
@@ -105,9 +97,7 @@ proof fn others_end_alike(start: Water, moves: [Move], labels: [Label]) {
   last = moves.last() else return
   rest = moves[..moves.size - 1]
   others_end_alike(start, rest, labels)
-  if labels.has(last.label) {
-    prove leaving_alone(labels, moves) == leaving_alone(labels, rest)
-  } else {
+  if not labels.has(last.label) {
     prove leaving_alone(labels, moves) == leaving_alone(labels, rest) + [last]
   }
 }

@@ -12,7 +12,7 @@ proof fn starts_agree() {
   }
 }
 
-pub proof fn fed_alike(water: Water, other: Water) {
+pub proof fn dry_alike(water: Water, other: Water) {
   require other.is_like(water)
 
   claim every label: Label { other.is_dry(label) == water.is_dry(label) }
@@ -44,6 +44,7 @@ proof fn moves_agree(
   }
 }
 
+// The same moves from the same state have only one outcome.
 proof fn replays_agree(moves: [Move]) {
   claim every start: Water, other_start: Water, end: Water, other_end: Water {
     if other_start.is_like(start)
@@ -76,6 +77,7 @@ pub proof fn adds_no_pressure(earlier: Water, move: Move, end: Water) {
   routes_stay_in(end.network, earlier.open, :downstream, pipe => earlier.pressurized.has(pipe))
 }
 
+// Making two lists of moves in one go is the same as making the second from where the first ends.
 pub proof fn replays_join(start: Water, first: [Move], middle: Water, second: [Move]) {
   require start.leads_to(first, middle)
 
@@ -87,7 +89,6 @@ pub proof fn replays_join(start: Water, first: [Move], middle: Water, second: [M
     replays_agree(first)
   } else {
     replays_join(start, first, middle, second[..second.size - 1])
-    prove (first + second)[..first.size + second.size - 1] == first + second[..second.size - 1]
   }
 }
 
