@@ -65,6 +65,9 @@ fn expect_true_pressure(declaration: Declaration) {
   expect (review.grade() is :dangerous) == pressurized.has(map.hose())
 
   fed = map.fed()
+  dry = map.symbols.filter(symbol => symbol.glyph == '■' and not fed.has(symbol.line()))
+  expect app.job.water.dry_machines().sorted() == dry.map(machine => machine.label).sorted()
+
   for symbol in map.symbols {
     reading = match symbol.glyph {
       'Ø' => if pressurized.has(symbol.line()) { "reads 6.0 bar." } else { "reads 0.0 bar." }

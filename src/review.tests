@@ -76,6 +76,18 @@ test "a bypass has its own route, even if its source has a shorter one" {
   expect routes == [[3, 4], [3, 2, 4]]
 }
 
+test "each of several bypasses has its own route" {
+  var network = two_source_line()
+  for pipe in 5..8 {
+    network.links.push(Link { label: "V{pipe}", from: 0, to: pipe })
+    network.links.push(Link { label: "C{pipe}", from: pipe, to: 3, is_one_way: true })
+    network.usual_lineup.add("V{pipe}")
+  }
+
+  routes = review_of("-V2 -V3 +D2", "", network).hazards.map(hazard => hazard.route)
+  expect routes == [[3, 5, 0], [3, 6, 0], [3, 7, 0]]
+}
+
 test "a valve that only feeds the drain has to be shut, but has no route to the hose" {
   network = Network { ..two_source_line(), hose: 2, drains: [Outlet { label: "D2", pipe: 3 }] }
   review = review_of("-V2 +D2", "", network)
