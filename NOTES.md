@@ -18,7 +18,7 @@
 - The town main and a roof tank are always on. A pump is a source only while it runs, and a stopped one lets no pressure out.
 - A drain that a source is still feeding gushes, and relieves nothing. A drain may be shut again once it has done its work.
 - Trapped pressure spreads through a valve that's opened before it drains, so it can lodge behind a one-way valve.
-- A failure lists the shortest route to each source, and a route past each valve that's still to be shut. Trapped pressure is listed only if no source reaches the hose, and its route ends at the farthest pipe that holds it.
+- A failure lists the shortest route to each source, and a route past each valve or pump that's still to be shut and would feed the hose once the others were. One that only feeds the drain has no route. Trapped pressure is listed only if no source reaches the hose, and its route ends at the farthest pipe that holds it.
 - Only what's still shut at the declaration can be called unnecessary. If either of two would have done, only one is listed.
 - A machine is listed as dry unnecessarily only if shutting the valves nearest to the hose would have kept it supplied.
 - A tag is needed on each valve or pump that would by itself pressurize the hose again, even a valve that was found shut. Tags are judged only once the hose is safe.

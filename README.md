@@ -33,21 +33,38 @@ The levels are `apprentice`, `mechanic` and `master`. It's laid out for a UTF-8 
 | ? | Show the work order and the symbols |
 | q | Quit |
 
-After a verdict, Enter switches between the map and the report, Esc goes back to work, r restarts, n goes to the next plant, and + or - to a harder or an easier one.
+After a verdict, Enter switches between the map and the report, the arrows scroll a long report, Esc goes back to work, r restarts, n goes to the next plant, and + or - to a harder or an easier one.
 
 ## What's proved
-These hold for any network of pipes and valves, with the valves in any position.
-- The hose is never called safe while a source can reach it, or while it holds pressure.
+These hold for any network of pipes and valves, after any moves. The proofs begin at the network and end at the verdict's lists. That the network is the one on the screen, and that the report puts those lists into the right words, are only tested.
+
+**Pressure**
+- Whatever a source can reach has pressure. Trapped pressure spreads through every valve that lets it pass, and pressure comes from nowhere else.
 - A pipe keeps its pressure until it has an open route to an open drain that no source is feeding. A pipe that's cut off and has such a route does lose its pressure.
-- Every failure has at least one list of pipes. Each list starts at the hose, is unbroken, and ends at the running source that it names, or at a pipe with trapped pressure.
-- Turning something never moves what's tagged.
+- Short of restarting or going to another plant, nothing that you do releases pressure in any other way, or moves what's tagged.
+
+**The verdict**
+- The hose is never called safe while it holds pressure, or while a source or a pipe that holds pressure has an open route to it. It's never called dangerous while it has no pressure.
+- Every failure has at least one list of pipes, and one for each source that reaches the hose. Each list starts at the hose, is unbroken, and ends at the running source that it names, or at a pipe with trapped pressure.
+- The steps under "To make it safe" do make it safe, and there are some just when it isn't.
+- The verdict's pages hold the verdict on your job as it stands, worked out from the real plant's network and not the drawing's.
+
+**Faults in the work**
+- A valve or a pump is called unnecessary only if you found it open and left it shut. Your job would have ended safe if you had left all of those alone, and wouldn't if you had also left alone any one other that you found open and left shut. For a failed job, that counts the steps that you missed. The record of your moves that this rests on is true and complete.
+- After a safe job, you could put back everything that's called unnecessary, and no source would reach the hose. Trapped pressure might.
+- A machine is listed just if it's dry, and the textbook's job, which is safe, would have kept it supplied.
+- After a safe job, a tag is called missing from just those shut valves and stopped pumps that have none and would pressurize the hose. After a faultless job, turning any one thing that has no tag leaves the hose safe.
+
+The proofs are about calls that return, and don't rule out a crash or an endless search.
 
 ## What's checked as it runs
-- A valve or a pump is called unnecessary only after your moves have been replayed without all those that are listed, and the hose has ended up safe. For a failed job, the replay includes the steps that you missed.
-- A plant is offered only if a plan has been found that makes its hose safe, and the plan that its drawing suggests doesn't.
+- A plant is offered only if a textbook plan has been found, and the plan that its drawing suggests leaves the hose under pressure.
+- No valve has the label of another valve, a source or a drain, and no source has a drain's. The proof that the textbook plan works depends on that.
 
 ## What's only tested
-- That the network is the one on the screen. A test traces the picture's characters from each source, and compares that with the verdict.
-- How trapped pressure spreads, against a plain model.
+- That the network is the one on the screen. On plants of each level, a test traces the characters of the verdict's map after every move, and works out the pressure from those alone. It compares each pipe's extent and pressure, the gauges, drains and machines, which sources are blamed, each pipe of each route, and the lines that are drawn heavy.
+- The report's lines. A test reads them back against the traced map and drawing, and carries out "To make it safe" from its words. Another scrolls through long reports at 80 by 24.
+- Which routes are listed: the shortest to each source, one past each valve that's still to be shut and feeds the hose, and the one to the farthest trapped pipe.
+- That the textbook plan leaves no more machines dry than it has to, and which of two valves in a row is blamed.
 - That each room can be walked to, and that generated plants can be finished without a fault. The generator retries until it succeeds, which can take a second or so for a master's plant.
-- The lists of dry machines and missing tags, the wording of the report, and all the screens and keys.
+- That any one fault costs a job its faultless grade, what each key does, and the rest of the screens.
