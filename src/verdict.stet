@@ -43,6 +43,9 @@ pub fn hazards(water: Water) -> List<Hazard> {
 
   var farthest = water.network.hose
   for pipe, _ in routes {
+    // The hose itself has pressure, so there's always such a pipe to blame.
+    invariant routes.has(farthest) and water.pressurized.has(farthest)
+
     if water.pressurized.has(pipe) { farthest = pipe }
   }
 
