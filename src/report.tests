@@ -2,8 +2,8 @@
 import ./job { Job }
 
 // Leaves out the corrections to the drawing, which always come last.
-fn report_after(turned: Str) -> Text {
-  plant = Plant.generate(:apprentice, 0)
+fn report_after(turned: Str, number: u32 = 0) -> Text {
+  plant = Plant.generate(:apprentice, number)
   var job = Job.new(plant.actual.network)
   for label in turned.words() { job.turn(label) }
   all = sections(plant, job.water, Review.of(job, plant.textbook))
@@ -48,4 +48,17 @@ test "shutting off the sources is safe and wasteful" {
     Not tagged, though turning it would pressurize the hose:
     Valve V1 in the old scullery
     """
+}
+
+// In plant 9, V8 is on a dead-end branch of the hose's section, and D2 is the drain.
+test "she's warned if a valve that's called unnecessary now holds back trapped pressure" {
+  expect report_after("V8 V2 V3 V5 D2 D2", 9).starts_with("""
+    Shut off unnecessarily:
+    Valve V8 in the annex (not drawn)
+    If you put any of that back:
+    Trapped pressure could get into the hose, so drain it again afterward.
+    """)
+
+  // With the drain still open, that pressure would only run away.
+  expect not report_after("V8 V2 V3 V5 D2", 9).contains("trapped")
 }
