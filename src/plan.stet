@@ -25,6 +25,10 @@ pub spec fn leaving_alone(labels: [Label], moves: [Move]) -> [Move] {
   moves.filter(move => not labels.has(move.label))
 }
 
+pub spec fn only_opens(labels: [Label], moves: [Move]) -> Bool {
+  every move in moves { move.opens and labels.has(move.label) }
+}
+
 // Whether all of these could be opened or started, and still no source would reach the hose.
 pub spec fn holds_back_no_source(water: Water, labels: [Label]) -> Bool {
   every open: Lineup {

@@ -121,6 +121,23 @@ test "doing as the report says makes the hose safe, and no sooner than its last 
   })
 }
 
+test "putting back what's called unnecessary leaves the hose safe, unless the report warns her" {
+  set_time_limit(120s)
+  for_each_report(desk => {
+    var now = desk.declaration
+    if now.pressurized.has(now.map.hose()) { return }
+
+    var was_pressurized = false
+    for label in desk.listed("Shut off unnecessarily") {
+      turn(edit now.app, label)
+      now = declare(now.app, now.pressurized)
+      if now.pressurized.has(now.map.hose()) { was_pressurized = true }
+    }
+
+    expect was_pressurized != desk.lines_under("If you put any of that back").is_empty()
+  })
+}
+
 table verb_to_turn(glyph: Char, is_reversed: Bool) -> Str {
   'P' | _     => "Stop"
   'p' | _     => "Start"

@@ -13,6 +13,8 @@ pub data Review {
   still_to_do: List<Move>,
   // Valves and pumps that she has shut, and that the job didn't need.
   needlessly_shut: List<Label>,
+  // Whether putting those back, once the hose is safe, could let trapped pressure into it.
+  warns_of_pressure: Bool,
   // Machines that have lost their water, and that the textbook plan keeps supplied.
   needlessly_dry: List<Label>,
   // Valves and pumps with no tag, any one of which would put pressure on the hose again.
@@ -46,6 +48,13 @@ pub fn Review.of(job: Job, textbook: [Move]) -> Review {
   // If she puts back all that's listed after a safe job, no source reaches the hose.
   claim if result.hazards.is_empty() and not result.needlessly_shut.is_empty() {
     plan.holds_back_no_source(job.water, result.needlessly_shut)
+  }
+
+  // Unless she's warned, she can finish the job and put back any of that, and the hose stays safe.
+  claim every moves: List<Move> {
+    if not result.warns_of_pressure and plan.only_opens(result.needlessly_shut, moves) {
+      plan.makes_safe(job.water, result.still_to_do + moves)
+    }
   }
 
   // A machine is listed just if it's dry, and the textbook's safe job would have kept it supplied.
@@ -98,6 +107,7 @@ pub fn Review.of(job: Job, textbook: [Move]) -> Review {
     hazards: all_hazards(job.water, still_to_do),
     still_to_do,
     needlessly_shut: needlessly_shut(start, job, textbook, still_to_do),
+    warns_of_pressure: false,
     needlessly_dry: job.water.dry_machines().filter(machine => not unavoidable.has(machine)),
     untagged: untagged(job),
   }
