@@ -20,6 +20,7 @@
 - Trapped pressure spreads through a valve that's opened before it drains, so it can lodge behind a one-way valve.
 - A failure lists the shortest route to each source, and a route past each valve or pump that's still to be shut and would feed the hose once the others were. One that only feeds the drain has no route. Trapped pressure is listed only if no source reaches the hose, and its route ends at the farthest pipe that holds it.
 - Only what's still shut at the declaration can be called unnecessary. If either of two would have done, only one is listed.
+- A valve that she needn't have shut is listed even if it now holds back trapped pressure. The report then warns her to drain the hose again if she puts it back.
 - A machine is listed as dry unnecessarily only if shutting the valves nearest to the hose would have kept it supplied.
 - A tag is needed on each valve or pump that would by itself pressurize the hose again, even a valve that was found shut. Tags are judged only once the hose is safe.
 - She sees the room that she's in, and remembers those that she has visited.

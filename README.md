@@ -51,7 +51,8 @@ These hold for any network of pipes and valves, after any moves. The proofs begi
 
 **Faults in the work**
 - A valve or a pump is called unnecessary only if you found it open and left it shut. Your job would have ended safe if you had left all of those alone, and wouldn't if you had also left alone any one other that you found open and left shut. For a failed job, that counts the steps that you missed. The record of your moves that this rests on is true and complete.
-- After a safe job, you could put back everything that's called unnecessary, and no source would reach the hose. Trapped pressure might.
+- After a safe job, you could put back everything that's called unnecessary, and no source would reach the hose.
+- Unless you're warned of trapped pressure, you can finish the job and then put back any of that, in any order, and the hose stays safe. That you aren't warned for nothing is only tested.
 - A machine is listed just if it's dry, and the textbook's job, which is safe, would have kept it supplied.
 - After a safe job, a tag is called missing from just those shut valves and stopped pumps that have none and would pressurize the hose. After a faultless job, turning any one thing that has no tag leaves the hose safe.
 

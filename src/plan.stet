@@ -5,7 +5,7 @@ import ./network {
   Label, Lineup, Link, Network, Outlet, Pipe, Trail, joins_its_ends, routes_carry_over,
   routes_reverse, routes_stay_in,
 }
-import ./water { Move, Water, is_fed }
+import ./water { Move, Water, is_fed, replays_join }
 
 // Whether these moves leave the hose with no pressure.
 pub spec fn makes_safe(start: Water, moves: [Move]) -> Bool {
@@ -143,6 +143,64 @@ pub fn needless(start: Water, moves: [Move], candidates: [Label]) -> List<Label>
 
     if found.size == size_before { return found }
   }
+}
+
+// Whether the hose is safe after `steps`, and stays safe while any of these are opened or started.
+// Leaving a valve alone would have let the pressure behind it drain, but opening it later may not.
+pub fn is_safe_to_reopen(water: Water, steps: [Move], labels: [Label]) -> Bool {
+  claim every moves: List<Move> {
+    if result and only_opens(labels, moves) { makes_safe(water, steps + moves) }
+  }
+
+  finished = water.after(steps)
+  prove every moves: List<Move> {
+    if makes_safe(finished, moves) { makes_safe(water, steps + moves) }
+  } by {
+    replays_join(water, steps, finished, moves)
+  }
+
+  finished.is_hose_safe() and stays_safe(finished, labels)
+}
+
+fn stays_safe(water: Water, labels: [Label]) -> Bool {
+  proved require not water.pressurized.has(water.network.hose)
+
+  claim every moves: List<Move> {
+    if result and only_opens(labels, moves) { makes_safe(water, moves) }
+  }
+
+  network = water.network
+  reopened = water.after(labels.map(label => Move.open(label)))
+  fed = reopened.fed()
+  if fed.has(network.hose) { return false }
+
+  prove every moves: List<Move> {
+    if only_opens(labels, moves) { opens_within(water, moves, reopened.open) }
+  }
+
+  // Either no pressure can get to the hose, or whatever does runs out of a drain.
+  behind = network.reached(reopened.open, :upstream, [network.hose])
+  if behind.all(pipe => not fed.has(pipe) and not water.pressurized.has(pipe)) {
+    prove every moves: List<Move> {
+      if only_opens(labels, moves) { makes_safe(water, moves) }
+    } by {
+      stays_empty(water, moves, reopened.open, behind)
+    }
+
+    return true
+  }
+
+  ahead = network.reached(water.open, :downstream, [network.hose])
+  drain = network.drains.first_where(
+    drain => water.open.has(drain.label) and ahead.has(drain.pipe) and not fed.has(drain.pipe)
+  ) else return false
+  prove every moves: List<Move> {
+    if only_opens(labels, moves) { makes_safe(water, moves) }
+  } by {
+    stays_drained(water, moves, reopened.open, drain)
+  }
+
+  true
 }
 
 fn is_safe_without(start: Water, moves: [Move], labels: [Label]) -> Bool {

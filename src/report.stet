@@ -32,6 +32,14 @@ pub fn sections(plant: Plant, water: Water, review: Review) -> List<Section> {
   routes = review.hazards.map(hazard => explain(plant, water, hazard))
   remarks: List<Section> = [
     listing(plant, "Shut off unnecessarily", review.needlessly_shut),
+    Section {
+      heading: "If you put any of that back",
+      lines: if review.warns_of_pressure {
+        ["Trapped pressure could get into the hose, so drain it again afterward."]
+      } else {
+        []
+      },
+    },
     listing(plant, "Left without water unnecessarily", review.needlessly_dry),
     listing(plant, "Not tagged, though turning it would pressurize the hose", review.untagged),
     Section {

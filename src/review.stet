@@ -103,11 +103,12 @@ pub fn Review.of(job: Job, textbook: [Move]) -> Review {
   }
 
   unavoidable = by_the_book.dry_machines()
+  needless = needlessly_shut(start, job, textbook, still_to_do)
   Review {
     hazards: all_hazards(job.water, still_to_do),
     still_to_do,
-    needlessly_shut: needlessly_shut(start, job, textbook, still_to_do),
-    warns_of_pressure: false,
+    needlessly_shut: needless,
+    warns_of_pressure: not plan.is_safe_to_reopen(job.water, still_to_do, needless),
     needlessly_dry: job.water.dry_machines().filter(machine => not unavoidable.has(machine)),
     untagged: untagged(job),
   }

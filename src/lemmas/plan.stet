@@ -1,4 +1,4 @@
-// Why the textbook plan works, and why a needless valve holds back no source.
+// Why the textbook plan works, and when a needless valve can be opened again.
 part of plan
 
 spec fn is_between(link: Link, pipes: [Pipe]) -> Bool {
@@ -119,5 +119,61 @@ proof fn reopening_feeds_nothing(start: Water, moves: [Move], labels: [Label], s
     }
   } by {
     routes_carry_over(end.network, open, spared.open)
+  }
+}
+
+// Whether these moves only open things, and open nothing that's shut in `widest`.
+spec fn opens_within(start: Water, moves: [Move], widest: Lineup) -> Bool {
+  (every label in start.open { widest.has(label) })
+    and every move in moves { move.opens and widest.has(move.label) }
+}
+
+// Pipes that have no pressure, and that nothing else can reach, never get any.
+proof fn stays_empty(start: Water, moves: [Move], widest: Lineup, section: Set<Pipe>) {
+  require opens_within(start, moves, widest)
+  require every pipe in section {
+    not start.pressurized.has(pipe) and not is_fed(start.network, widest, pipe)
+  }
+
+  require every from: Pipe, to: Pipe {
+    if start.network.flows(widest, from, to) and section.has(to) { section.has(from) }
+  }
+
+  claim every end: Water {
+    if start.leads_to(moves, end) {
+      every pipe in section { not end.pressurized.has(pipe) }
+    }
+  }
+
+  if moves.size == 0 { return }
+
+  stays_empty(start, moves[..moves.size - 1], widest, section)
+  routes_stay_in(start.network, widest, :downstream, pipe => not section.has(pipe))
+  prove every end: Water {
+    if start.leads_to(moves, end) {
+      every pipe in section { not end.pressurized.has(pipe) }
+    }
+  } by {
+    routes_carry_over(start.network, end.open, widest)
+  }
+}
+
+// Opening things can't take away the hose's route to a drain that no source will reach.
+proof fn stays_drained(start: Water, moves: [Move], widest: Lineup, drain: Outlet) {
+  spec network = start.network
+
+  require opens_within(start, moves, widest) and not start.pressurized.has(network.hose)
+  require network.drains.has(drain) and start.open.has(drain.label)
+  require network.has_route(start.open, :downstream, network.hose, drain.pipe)
+  require not is_fed(network, widest, drain.pipe) and not is_fed(network, widest, network.hose)
+
+  claim makes_safe(start, moves)
+
+  routes_reverse(network, start.open, network.hose, drain.pipe)
+  prove every end: Water {
+    if start.leads_to(moves, end) { not end.pressurized.has(network.hose) }
+  } by {
+    routes_carry_over(network, start.open, end.open)
+    routes_carry_over(network, end.open, widest)
   }
 }
