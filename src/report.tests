@@ -62,3 +62,18 @@ test "she's warned if a valve that's called unnecessary now holds back trapped p
   // With the drain still open, that pressure would only run away.
   expect not report_after("V8 V2 V3 V5 D2", 9).contains("trapped")
 }
+
+// In plant 30, the textbook shuts V1, V2 and V4. V3 is farther from the hose, beyond two machines.
+test "she isn't told to finish the job by cutting off machines that still have water" {
+  expect report_after("V3 V4 D2", 30) == """
+    From the hose to town main M1:
+    L2  joins L1 by valve V1 in the old scullery
+    L1  is fed by town main M1 in the old scullery
+    Shut off unnecessarily:
+    Valve V3 in the filter gallery
+    To make it safe:
+    Open valve V3 in the filter gallery
+    Shut valve V1 in the old scullery
+    Shut valve V2 in the pump hall
+    """
+}
