@@ -39,6 +39,26 @@ fn expect_fair(plant: Plant) {
   expect review_after(plant, drawn_plan).grade() == :dangerous
 }
 
+test "whichever two things she has turned, she's never blamed for doing as the report says" {
+  set_time_limit(120s)
+  plant = Plant.generate(each(Level.all), u32(each(0..4)))
+  controls = plant.actual.piping.fittings.values().filter(fitting => fitting.can_be_turned())
+  for at, first in controls {
+    for second in controls[at + 1..] {
+      var job = Job.new(plant.actual.network)
+      job.turn(first.label)
+      job.turn(second.label)
+      review = Review.of(job, plant.textbook)
+      for move in review.still_to_do { job.turn(move.label) }
+
+      next = Review.of(job, plant.textbook)
+      expect next.grade() != :dangerous
+      expect next.needlessly_dry.all(machine => review.needlessly_dry.has(machine))
+      expect next.needlessly_shut.all(label => review.needlessly_shut.has(label))
+    }
+  }
+}
+
 test "a number always gives the same plant" {
   first = Plant.generate(:apprentice, 7).actual.piping
   expect Plant.generate(:apprentice, 7).actual.piping == first
