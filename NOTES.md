@@ -19,6 +19,7 @@
 - A drain that a source is still feeding gushes, and relieves nothing. A drain may be shut again once it has done its work.
 - Trapped pressure spreads through a valve that's opened before it drains, so it can lodge behind a one-way valve.
 - A failure lists the shortest route to each source, and a route past each valve or pump that's still to be shut and would feed the hose once the others were. One that only feeds the drain has no route. Trapped pressure is listed only if no source reaches the hose, and its route ends at the farthest pipe that holds it.
+- "To make it safe" builds on what she has shut. If that would cut off a machine that still has water and needn't lose it, the steps begin by putting back what's to blame.
 - Only what's still shut at the declaration can be called unnecessary. If either of two would have done, only one is listed.
 - A valve that she needn't have shut is listed even if it now holds back trapped pressure. The report then warns her to drain the hose again if she puts it back.
 - A machine is listed as dry unnecessarily only if shutting the valves nearest to the hose would have kept it supplied.

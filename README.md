@@ -66,6 +66,7 @@ The proofs are about calls that return, and don't rule out a crash or an endless
 - That the network is the one on the screen. On plants of each level, a test traces the characters of the verdict's map after every move, and works out the pressure from those alone. It compares each pipe's extent and pressure, the gauges, drains and machines, which sources are blamed, each pipe of each route, and the lines that are drawn heavy.
 - The report's lines. A test reads them back against the traced map and drawing, and carries out "To make it safe" from its words. Another scrolls through long reports at 80 by 24.
 - Which routes are listed: the shortest to each source, one past each valve that's still to be shut and feeds the hose, and the one to the farthest trapped pipe.
+- That doing as "To make it safe" says never gets another machine or valve listed as a fault.
 - That the textbook plan leaves no more machines dry than it has to, and which of two valves in a row is blamed.
 - That each room can be walked to, and that generated plants can be finished without a fault. The generator retries until it succeeds, which can take a second or so for a master's plant.
 - That any one fault costs a job its faultless grade, what each key does, and the rest of the screens.

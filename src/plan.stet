@@ -115,6 +115,41 @@ pub fn remaining(water: Water, plan: [Move]) -> List<Move> {
   without(plan, needless(water, plan, plan.map(move => move.label)))
 }
 
+// Returns the steps that finish her job from this state. The fewest would build on whatever she has
+// shut. If that would cut off a machine that has water now, and that the plan keeps supplied, they
+// begin by putting back what's to blame.
+pub fn finish(water: Water, plan: [Move]) -> List<Move> {
+  proved require always_works(water.network, plan)
+
+  claim makes_safe(water, result)
+  claim result.is_empty() == not water.pressurized.has(water.network.hose)
+
+  if water.is_hose_safe() { return [] }
+
+  by_the_book = Water.new(water.network).after(plan)
+  may_be_dry = Set.of(water.dry_machines() + by_the_book.dry_machines())
+  var to_reopen = by_the_book.open.difference(water.open).keys()
+  for label in copy to_reopen {
+    fewer = to_reopen.filter(other => other != label)
+    end = water.after(finish_after_reopening(water, fewer, plan))
+    if end.dry_machines().all(machine => may_be_dry.has(machine)) { to_reopen = fewer }
+  }
+
+  finish_after_reopening(water, to_reopen, plan)
+}
+
+fn finish_after_reopening(water: Water, labels: [Label], plan: [Move]) -> List<Move> {
+  proved require always_works(water.network, plan)
+
+  claim makes_safe(water, result)
+
+  opening = labels.map(label => Move.open(label))
+  reopened = water.after(opening)
+  rest = remaining(reopened, plan)
+  proof replays_join(water, opening, reopened, rest)
+  opening + rest
+}
+
 // Returns candidates that could all have been left alone: if `moves` are made again without them,
 // the hose still ends up safe. Where either of two would do, it returns the earlier.
 pub fn needless(start: Water, moves: [Move], candidates: [Label]) -> List<Label> {

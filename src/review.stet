@@ -92,7 +92,7 @@ pub fn Review.of(job: Job, textbook: [Move]) -> Review {
 
   start = Water.new(job.water.network)
   proof replays_start_alike(job.moves)
-  still_to_do = plan.remaining(job.water, textbook)
+  still_to_do = plan.finish(job.water, textbook)
   by_the_book = start.after(textbook)
   prove every usual: Water, best: Water {
     if is_start_of(job, usual) and usual.leads_to(textbook, best) {
