@@ -38,6 +38,21 @@ test "the drain gushes until the bypass is shut too" {
   expect player.walk_to("D1").contains("is open and dry")
 }
 
+// A drawing may show several drains on the hose's pipe, and a one-way valve may block only one.
+test "trusting the drawing of plant 12 is dangerous, whichever drain she opens" {
+  var player = Player.new(12)
+  drawing = player.app.plant.drawing.network
+  drawn_plan = plan.find(drawing) else panic("the drawing has no plan")
+  for move in drawn_plan {
+    if not move.opens and player.app.job.water.open.has(move.label) {
+      player.work(move.label, " t")
+    }
+  }
+
+  for drain in drawing.drains { player.work(drain.label, " ") }
+  expect player.work("H1", "\r").contains("NOT SAFE")
+}
+
 test "a gauge holds its reading until the section is drained" {
   var player = Player.new(0)
   player.work("V4 V8", " ")
