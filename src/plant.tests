@@ -37,6 +37,16 @@ fn expect_fair(plant: Plant) {
 
   drawn_plan = plan.find(plant.drawing.network) else panic("the drawing has no plan")
   expect review_after(plant, drawn_plan).grade() == :dangerous
+
+  // She needn't pick the drain that the planner does, or shut a valve that leads nowhere.
+  as_drawn = Water.new(plant.drawing.network)
+  for drain in plant.drawing.network.drains {
+    steps = drawn_plan[..drawn_plan.size - 1] + [Move.open(drain.label)]
+    if not as_drawn.after(steps).is_hose_safe() { continue }
+    for trusting in [steps, plan.remaining(as_drawn, steps)] {
+      expect not Water.new(plant.actual.network).after(trusting).is_hose_safe()
+    }
+  }
 }
 
 test "whichever two things she has turned, she's never blamed for doing as the report says" {
