@@ -59,7 +59,7 @@ These hold for any network of pipes and valves, after any moves. The proofs begi
 The proofs are about calls that return, and don't rule out a crash or an endless search.
 
 ## What's checked as it runs
-- A plant is offered only if a textbook plan has been found, and the plan that its drawing suggests leaves the hose under pressure.
+- A plant is offered only if a textbook plan has been found, and shutting the nearest valves on its drawing leaves the hose under pressure, even with all of the drawing's drains open.
 - No valve has the label of another valve, a source or a drain, and no source has a drain's. The proof that the textbook plan works depends on that.
 
 ## What's only tested

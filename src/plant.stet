@@ -54,14 +54,17 @@ fn attempt(level: Level, number: u32, traps: [Trap], take rng: Rng) -> Plant {
 
   actual = Layout.of(fitter.piping)
   textbook = plan.find(actual.network) else fail NoRoom {}
-  if not is_worth_doing(Water.new(actual.network), drawn_plan, textbook) { fail NoRoom {} }
+
+  // She might pick any drain on the drawing, and one that's open never adds pressure.
+  trusting = drawn_plan + drawing.network.drains.map(drain => Move.open(drain.label))
+  if not is_worth_doing(Water.new(actual.network), trusting, textbook) { fail NoRoom {} }
   Plant { level, number, building, actual, drawing, corrections, textbook }
 }
 
 // Trusting the drawing has to be dangerous, and shutting off the whole plant has to be wasteful.
-fn is_worth_doing(start: Water, drawn_plan: [Move], textbook: [Move]) -> Bool {
+fn is_worth_doing(start: Water, trusting: [Move], textbook: [Move]) -> Bool {
   start.fed().has(start.network.hose)
     and start.dry_machines().is_empty()
-    and not start.after(drawn_plan).is_hose_safe()
+    and not start.after(trusting).is_hose_safe()
     and start.after(textbook).dry_machines().size * 2 < start.network.machines.size
 }
