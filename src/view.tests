@@ -139,6 +139,12 @@ test "the verdict shows the routes on a map of the whole plant" {
 
 fn unwrapped(text: Str) -> Text { text.replace("\n", " ").words().list().join(" ") }
 
+test "a long route under the map isn't cut off" {
+  var player = Player.new(318, :mechanic)
+  player.work("V4 V5 V10", " ")
+  expect unwrapped(player.work("H1", "\r")).contains("< L2 < L1 < M1. Press Enter for the report.")
+}
+
 test "she can read every line of a long report, and the next one starts at its top" {
   set_time_limit(120s)
   var player = Player.new(u32(each(0..3)), :master)
