@@ -145,6 +145,32 @@ test "a long route under the map isn't cut off" {
   expect unwrapped(player.work("H1", "\r")).contains("< L2 < L1 < M1. Press Enter for the report.")
 }
 
+// Routes that are too long for 80 columns are rare, but every route is too long for some screen.
+test "the whole route is under the map, however narrow the screen is" {
+  var player = Player.new(u32(each(0..3)))
+  player.press("\r")
+  :verdict_map(review) = player.app.page else panic("the map isn't showing")
+  summary = report.summary(review)
+  for columns in 30..=80 {
+    player.session.resize((columns, 24))
+    expect unwrapped(player.press("")).contains(summary)
+  }
+}
+
+test "no words are cut off at 80 by 24, wherever she points on the drawing or the verdict's map" {
+  set_time_limit(120s)
+  var player = Player.new(u32.max_value(), each(Level.all))
+  corner = player.app.plant.building.far_corner
+  player.press(each("d", "\r") + "h".repeat(corner.x) + "k".repeat(corner.y))
+  for row in 1..corner.y {
+    for _ in 1..corner.x {
+      expect not player.press(if row % 2 == 1 { "l" } else { "h" }).contains("…")
+    }
+
+    expect not player.press("j").contains("…")
+  }
+}
+
 test "she can read every line of a long report, and the next one starts at its top" {
   set_time_limit(120s)
   var player = Player.new(u32(each(0..3)), :master)
