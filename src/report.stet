@@ -15,7 +15,7 @@ pub table headline(grade: Grade) -> Str {
   :faultless => "SAFE. The hose comes off dry, and nothing was shut off unnecessarily."
 }
 
-// One line, to go under the map.
+// The shortest route, to go under the map.
 pub fn summary(review: Review) -> Text {
   hazard =
     review.hazards.min_by(hazard => hazard.route.size) else return "Press Enter for the report."

@@ -32,6 +32,13 @@ fn title_bar(app: App, title: Str) {
   })
 }
 
+// A wall can touch four rooms, whose names wouldn't fit.
+fn map_title_bar(app: App, title: Str) {
+  building = app.plant.building
+  room = if building.is_floor(app.cursor) { ": {building.name_at(app.cursor)}" } else { "" }
+  title_bar(app, title + room)
+}
+
 fn work_order(edit app: App) {
   title_bar(app, "Walking Down the Pipes")
   briefing.show(app.plant)
@@ -56,7 +63,7 @@ fn floor(edit app: App) {
 }
 
 fn drawing(edit app: App) {
-  title_bar(app, "The old drawing: {app.plant.building.name_at(app.cursor)}")
+  map_title_bar(app, "The old drawing")
   ui.canvas((edit frame) => scenes.drawing(app).draw(edit frame))
   ui.label(describe.drawn_spot(app.plant.drawing, app.cursor), style: Style { bold: true })
   ui.label("It was right when the plant was built. There has been work done since.")
@@ -74,11 +81,11 @@ table grade_color(grade: Grade) -> Color {
 fn verdict_map(edit app: App, review: Review) {
   proved require app.page == :verdict_map(review)
 
-  title_bar(app, "The real pipes: {app.plant.building.name_at(app.cursor)}")
+  map_title_bar(app, "The real pipes")
   ui.canvas((edit frame) => scenes.verdict(app, review).draw(edit frame))
   headline(review.grade())
   if app.cursor == app.spot {
-    ui.label(report.summary(review))
+    ui.text(report.summary(review))
   } else {
     ui.label(describe.spot(app.plant.actual, app.job, app.cursor))
   }
