@@ -191,6 +191,17 @@ test "she can read every line of a long report, and the next one starts at its t
   expect player.press("\r\r") == top
 }
 
+test "the keys that walk also scroll a long report, and its title says that it scrolls" {
+  var by_arrows = Player.new(0, :master), by_letters = Player.new(0, :master)
+  top = by_arrows.press("\r\r")
+  expect by_letters.press("\r\r") == top and top.contains("scroll")
+  for (arrow, letter) in [("\x1b[B", "j"), ("\x1b[A", "k")] {
+    before = by_letters.press("")
+    after = by_letters.press(letter)
+    expect after != before and after == by_arrows.press(arrow)
+  }
+}
+
 test "the work order fits on a screen of 80 by 24" {
   var player = Player.new(0)
   order = player.press("?")
