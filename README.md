@@ -33,7 +33,7 @@ The levels are `apprentice`, `mechanic` and `master`. It's laid out for a UTF-8 
 | ? | Show the work order and the symbols |
 | q | Quit |
 
-After a verdict, Enter switches between the map and the report, the arrows scroll a long report, Esc goes back to work, r restarts, n goes to the next plant, and + or - to a harder or an easier one.
+After a verdict, Enter switches between the map and the report, the arrows or j and k scroll a long report, Esc goes back to work, r restarts, n goes to the next plant, and + or - to a harder or an easier one.
 
 ## What's proved
 These hold for any network of pipes and valves, after any moves. The proofs begin at the network and end at the verdict's lists. That the network is the one on the screen, and that the report puts those lists into the right words, are only tested.

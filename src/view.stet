@@ -102,7 +102,7 @@ fn headline(grade: Grade) {
 fn report_page(edit app: App, review: Review) {
   proved require app.page == :report(review)
 
-  title_bar(app, "The verdict")
+  title_bar(app, "The verdict (up and down scroll)")
   grade = review.grade()
   ui.scroll("report", () => ui.column(gap: 1, padding: (2, 1), () => {
     headline(grade)
@@ -120,6 +120,7 @@ fn report_page(edit app: App, review: Review) {
     }
   }))
 
+  if pressed_direction() is some(direction) { ui.scroll_by("report", direction.dy) }
   if ui.is_pressed(:enter, help: "map") { app.go_to(:verdict_map(review)) }
   keys_after_verdict(edit app)
 }
