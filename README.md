@@ -46,13 +46,13 @@ These hold for any network of pipes and valves, after any moves. The proofs begi
 **The verdict**
 - The hose is never called safe while it holds pressure, or while a source or a pipe that holds pressure has an open route to it. It's never called dangerous while it has no pressure.
 - Every failure has at least one list of pipes, and one for each source that reaches the hose. Each list starts at the hose, is unbroken, and ends at the running source that it names, or at a pipe with trapped pressure.
-- The steps under "To make it safe" do make it safe, and there are some just when it isn't.
+- The steps under "To make it safe" do make it safe, and there are some just when it isn't. They don't mention any tags that you have to take off first.
 - The verdict's pages hold the verdict on your job as it stands, worked out from the real plant's network and not the drawing's.
 
 **Faults in the work**
-- A valve or a pump is called unnecessary only if you found it open and left it shut. Your job would have ended safe if you had left all of those alone, and wouldn't if you had also left alone any one other that you found open and left shut. For a failed job, that counts the steps that you missed. The record of your moves that this rests on is true and complete.
+- A valve or a pump is called unnecessary only if you found it open and left it shut. Your job would have ended safe if you had left all of those alone, and wouldn't if you had also left alone any one other that you found open and left shut. For a failed job, that counts the steps that you missed. The record of your moves that this rests on is true and complete. So something that your job needed for a while isn't listed, even if you could have put it back since.
 - After a safe job, you could put back everything that's called unnecessary, and no source would reach the hose.
-- Unless you're warned of trapped pressure, you can finish the job and then put back any of that, in any order, and the hose stays safe. That you aren't warned for nothing is only tested.
+- Unless you're warned of trapped pressure, you can finish the job and then put back any of that, in any order, and the hose stays safe.
 - A machine is listed just if it's dry, and the textbook's job, which is safe, would have kept it supplied.
 - After a safe job, a tag is called missing from just those shut valves and stopped pumps that have none and would pressurize the hose. After a faultless job, turning any one thing that has no tag leaves the hose safe.
 
@@ -67,6 +67,8 @@ The proofs are about calls that return, and don't rule out a crash or an endless
 - The report's lines. A test reads them back against the traced map and drawing, and carries out "To make it safe" from its words. Another scrolls through long reports at 80 by 24.
 - Which routes are listed: the shortest to each source, one past each valve that's still to be shut and feeds the hose, and the one to the farthest trapped pipe.
 - That doing as "To make it safe" says never gets another machine or valve listed as a fault.
-- That the textbook plan leaves no more machines dry than it has to, and which of two valves in a row is blamed.
+- That the warning of trapped pressure isn't given for nothing, in some sample jobs. It can be in others.
+- That no other choice of valves to shut leaves fewer machines dry than the textbook's. Opening a cross-tie that's usually shut sometimes does.
+- Which of two valves in a row is blamed.
 - That each room can be walked to, and that generated plants can be finished without a fault. The generator retries until it succeeds, which can take a second or so for a master's plant.
 - That any one fault costs a job its faultless grade, what each key does, and the rest of the screens.

@@ -47,8 +47,9 @@ pub spec fn can_be_reopened(start: Water, moves: [Move], labels: [Label]) -> Boo
 }
 
 // Returns moves that make the hose safe whatever was done before them, so some may change nothing.
-// They take water only from machines that would lose it however the hose was cut off. Returns none
-// if the nearest route to each drain would cost more machines than that, or can't be cut off.
+// They take water only from machines that would lose it whichever valves were shut, and never open
+// a cross-tie to save one. Returns none if the nearest route to each drain would cost more machines
+// than that, or can't be cut off.
 pub fn find(network: Network) -> List<Move>? {
   require network.has_unique_labels()
 

@@ -121,6 +121,7 @@ test "doing as the report says makes the hose safe, and no sooner than its last 
   })
 }
 
+// The warning is cautious, but in these shifts it's given only where the hose does fill.
 test "putting back what's called unnecessary leaves the hose safe, unless the report warns her" {
   set_time_limit(120s)
   for_each_report(desk => {
