@@ -66,7 +66,7 @@ The proofs are about calls that return, and don't rule out a crash or an endless
 - That the network is the one on the screen. On plants of each level, a test traces the characters of the verdict's map after every move, and works out the pressure from those alone. It compares each pipe's extent and pressure, the gauges, drains and machines, which sources are blamed, each pipe of each route, and the lines that are drawn heavy.
 - The report's lines. A test reads them back against the traced map and drawing, and carries out "To make it safe" from its words. Another scrolls through long reports at 80 by 24.
 - Which routes are listed: the shortest to each source, one past each valve that's still to be shut and feeds the hose, and the one to the farthest trapped pipe.
-- That doing as "To make it safe" says never gets another machine or valve listed as a fault.
+- That doing as "To make it safe" says never gets another machine or valve listed as shut off or dry unnecessarily.
 - That the warning of trapped pressure isn't given for nothing, in some sample jobs. It can be in others.
 - That no other choice of valves to shut leaves fewer machines dry than the textbook's. Opening a cross-tie that's usually shut sometimes does.
 - Which of two valves in a row is blamed.
