@@ -35,7 +35,7 @@ pub fn show(plant: Plant) {
     ui.text("""
       1. Cut it off from every source, and tag whatever holds the water back.
       2. Open a drain. A closed-off pipe keeps its pressure until you do.
-      3. Leave as much of the plant running as you can.
+      3. Leave no drain gushing, and as much of the plant running as you can.
       4. Go back to the hose, and declare it ready.
       """)
     ui.text("Your drawing is out of date, so walk down the pipes.", style: Style { color: :yellow })

@@ -7,6 +7,9 @@ pub type Pipe = Size
 // What's stamped on a piece of equipment, such as "V7". No two in a plant have the same label.
 pub type Label = Text
 
+// Sorts labels by letter and then by number, so that D2 comes before D10.
+pub fn label_order(label: Str) -> (Text, Size, Text) { (label.first_bytes(1), label.size, label) }
+
 // A valve between two pipes. A hand valve passes water both ways while it's open. A one-way valve
 // has no handle, and always passes water from `from` to `to`.
 pub data Link { label: Label, from: Pipe, to: Pipe, is_one_way: Bool = false }

@@ -31,3 +31,8 @@ test "a one-way valve passes water only forward" {
 test "the shorter way round a loop is found" {
   expect routes_in_triangle(["V1", "V2"], :downstream, 0) == [[0], [0, 1], [0, 2]]
 }
+
+test "labels are in order of letter, and then of number" {
+  expect ["T1", "D10", "P2", "D2", "M1", "P1"].sorted_by(label => label_order(label))
+    == ["D2", "D10", "M1", "P1", "P2", "T1"]
+}

@@ -157,6 +157,16 @@ test "each list of faults names what the review found, and where it is" {
   })
 }
 
+test "a safe job is told of the drains that are gushing on the map, and a failed job of none" {
+  set_time_limit(120s)
+  for_each_report(desk => {
+    Declaration { review, map, pressurized, .. } = desk.declaration
+    gushing = labels_of(map.gushing_drains())
+    expect desk.listed("Left gushing") == if pressurized.has(map.hose()) { [] } else { gushing }
+    expect gushing.is_empty() or review.grade() != :faultless
+  })
+}
+
 fn Desk.listed(self, heading: Str) -> List<Text> {
   @lines_under(heading).map(line => @look_up(line).label)
 }

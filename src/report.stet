@@ -42,6 +42,7 @@ pub fn sections(plant: Plant, water: Water, review: Review) -> List<Section> {
     },
     listing(plant, "Left without water unnecessarily", review.needlessly_dry),
     listing(plant, "Not tagged, though turning it would pressurize the hose", review.untagged),
+    listing(plant, "Left gushing", review.left_gushing),
     Section {
       heading: "To make it safe",
       lines: review.still_to_do.map(move => instruction(plant, move)),

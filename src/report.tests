@@ -2,10 +2,11 @@
 import ./job { Job }
 
 // Leaves out the corrections to the drawing, which always come last.
-fn report_after(turned: Str, number: u32 = 0) -> Text {
+fn report_after(turned: Str, number: u32 = 0, tagged: Str = "") -> Text {
   plant = Plant.generate(:apprentice, number)
   var job = Job.new(plant.actual.network)
   for label in turned.words() { job.turn(label) }
+  for label in tagged.words() { job.toggle_tag(label) }
   all = sections(plant, job.water, Review.of(job, plant.textbook))
   all[..all.size - 1].map(section => "{section.heading}:\n{section.lines.join("\n")}").join("\n")
 }
@@ -76,4 +77,26 @@ test "she isn't told to finish the job by cutting off machines that still have w
     Shut valve V1 in the old scullery
     Shut valve V2 in the pump hall
     """
+}
+
+test "a drain that's left gushing is listed after the missing tags" {
+  expect report_after("V4 V8 D1 D2", tagged: "V4") == """
+    Not tagged, though turning it would pressurize the hose:
+    Valve V8 in the valve pit (not drawn)
+    Left gushing:
+    Drain D2 in the meter room
+    """
+}
+
+test "a drain that gushed at first and is now dry isn't listed" {
+  expect report_after("D2 P1 V1 D1", tagged: "P1 V1") == """
+    Left without water unnecessarily:
+    Laundry E1 in the store
+    Canteen supply E2 in the meter room
+    Compressor cooler E3 in the meter room (not drawn)
+    """
+}
+
+test "a pump that the job needed for a while isn't listed, though she could have restarted it" {
+  expect report_after("P1 V1 D1 D1 V4 V8 V1", tagged: "V4 V8") == ""
 }

@@ -19,6 +19,8 @@ pub data Review {
   needlessly_dry: List<Label>,
   // Valves and pumps with no tag, any one of which would put pressure on the hose again.
   untagged: List<Label>,
+  // Open drains that a source is feeding, once the hose is safe.
+  left_gushing: List<Label>,
 }
 
 pub type Grade = dangerous | untidy | faultless
@@ -73,6 +75,18 @@ pub fn Review.of(job: Job, textbook: [Move]) -> Review {
 
   claim every label in result.untagged { job.water.is_shut_off(label) }
 
+  // A safe job is told of just the drains that are gushing, and a faultless one has none.
+  claim every label: Label {
+    result.left_gushing.has(label) == (result.hazards.is_empty() and job.water.is_gushing(label))
+  }
+
+  claim if result.grade() is :faultless {
+    every drain in job.water.network.drains {
+      not (job.water.open.has(drain.label)
+        and is_fed(job.water.network, job.water.open, drain.pipe))
+    }
+  }
+
   // After a faultless job, nobody can pressurize the hose by turning one thing that has no tag.
   claim every move: Move, later: Water {
     if result.grade() is :faultless
@@ -111,6 +125,7 @@ pub fn Review.of(job: Job, textbook: [Move]) -> Review {
     warns_of_pressure: not plan.is_safe_to_reopen(job.water, still_to_do, needless),
     needlessly_dry: job.water.dry_machines().filter(machine => not unavoidable.has(machine)),
     untagged: untagged(job),
+    left_gushing: if job.water.is_hose_safe() { job.water.gushing_drains() } else { [] },
   }
 }
 
@@ -144,7 +159,10 @@ spec fn needs_tag(water: Water, label: Label) -> Bool {
 
 pub fn Review.grade(self) -> Grade {
   if not @hazards.is_empty() { return :dangerous }
-  is_tidy = @needlessly_shut.is_empty() and @needlessly_dry.is_empty() and @untagged.is_empty()
+  is_tidy = @needlessly_shut.is_empty()
+    and @needlessly_dry.is_empty()
+    and @untagged.is_empty()
+    and @left_gushing.is_empty()
   if is_tidy { :faultless } else { :untidy }
 }
 

@@ -161,11 +161,18 @@ pub fn Tracing.fed(self) -> List<Line> {
   @flood(@running_sources().map(source => source.line())).keys()
 }
 
+pub fn Tracing.open_drains(self) -> List<Symbol> {
+  @symbols.filter(symbol => symbol.glyph == 'Y' and symbol.is_reversed)
+}
+
+pub fn Tracing.gushing_drains(self) -> List<Symbol> {
+  fed = @fed()
+  @open_drains().filter(drain => fed.has(drain.line()))
+}
+
 // The lines that have pressure now, if those in `held` had it before the last move.
 pub fn Tracing.pressurized(self, held: [Line]) -> List<Line> {
   fed = @fed()
-  vents = @symbols.filter(
-    symbol => symbol.glyph == 'Y' and symbol.is_reversed and not fed.has(symbol.line())
-  )
+  vents = @open_drains().filter(drain => not fed.has(drain.line()))
   @flood(fed + held).keys().filter(line => not vents.any(vent => @flood([line]).has(vent.line())))
 }

@@ -129,6 +129,21 @@ test "a safe job with faults is told so, and what they are" {
   expect screen.contains("Well pump P1 in the store") and not screen.contains("dangerous call")
 }
 
+test "a drain left gushing is a fault until she shuts it, but isn't a dangerous call" {
+  var player = Player.new(0)
+  player.work("V4 V8", " t")
+  player.work("D1 D2", " ")
+  flooded = player.work("H1", "\r\r")
+  expect flooded.contains(report.headline(:untidy))
+  expect unwrapped(flooded)
+    .contains("in the work. Left gushing Drain D2 in the meter room What the drawing didn't show")
+
+  player.press("\x1b")
+  player.work("D2", " ")
+  mended = player.work("H1", "\r\r")
+  expect mended.contains(report.headline(:faultless)) and not mended.contains("dangerous call")
+}
+
 test "the verdict shows the routes on a map of the whole plant" {
   var player = Player.new(0)
   player.work("V4 D1", " ")
@@ -206,6 +221,7 @@ test "the work order fits on a screen of 80 by 24" {
   var player = Player.new(0)
   order = player.press("?")
   expect order.contains("has to come off") and order.contains("only crossing")
+  expect order.contains("Leave no drain gushing")
   expect not order.contains("…") and not player.press(" ").contains("…")
 }
 

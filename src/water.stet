@@ -1,7 +1,9 @@
 // Which pipes hold pressure, and how that changes as valves, drains and pumps are worked.
 part lemmas/water
 
-import ./network { Label, Lineup, Network, Pipe, route_extends, routes_carry_over, routes_stay_in }
+import ./network {
+  Label, Lineup, Network, Pipe, label_order, route_extends, routes_carry_over, routes_stay_in,
+}
 
 // Opens or shuts a valve or a drain, or starts or stops a pump.
 pub data Move { label: Label, opens: Bool }
@@ -64,6 +66,12 @@ pub spec fn Water.is_shut_off(self, label: Label) -> Bool {
 pub spec fn Water.is_dry(self, label: Label) -> Bool {
   any machine in @network.machines {
     machine.label == label and not is_fed(@network, @open, machine.pipe)
+  }
+}
+
+pub spec fn Water.is_gushing(self, label: Label) -> Bool {
+  @open.has(label) and any drain in @network.drains {
+    drain.label == label and is_fed(@network, @open, drain.pipe)
   }
 }
 
@@ -162,6 +170,15 @@ pub fn Water.dry_machines(self) -> List<Label> {
 
   fed = @fed()
   @network.machines.filter(machine => not fed.has(machine.pipe)).map(machine => machine.label)
+}
+
+// The open drains that a source can reach now.
+pub fn Water.gushing_drains(self) -> List<Label> {
+  claim every label: Label { result.has(label) == @is_gushing(label) }
+
+  fed = @fed()
+  gushing = @network.drains.filter(drain => @open.has(drain.label) and fed.has(drain.pipe))
+  gushing.map(drain => drain.label).sorted_by(label => label_order(label))
 }
 
 pub fn Water.is_hose_safe(self) -> Bool {

@@ -40,6 +40,13 @@ test "a machine is dry once it's cut off, even while its pipe holds pressure" {
   expect after("-V1").dry_machines() == ["E1"]
 }
 
+test "a drain gushes while it's open and a source is feeding it" {
+  expect after("").gushing_drains().is_empty()
+  expect after("+D2 +D1").gushing_drains() == ["D1", "D2"]
+  expect after("+D2 +D1 -V2").gushing_drains() == ["D2"]
+  expect after("+D2 +D1 -V2 -P1").gushing_drains().is_empty()
+}
+
 // The model: which pipes water can get to from each pipe, by Warshall's algorithm.
 fn reach_table(network: Network, open: Lineup) -> List<List<Bool>> {
   var reaches = List.filled_by(pipe_count, from => List.filled_by(pipe_count, to => from == to))
