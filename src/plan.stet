@@ -14,6 +14,12 @@ pub spec fn makes_safe(start: Water, moves: [Move]) -> Bool {
   }
 }
 
+pub spec fn leaves_none_gushing(start: Water, moves: [Move]) -> Bool {
+  every end: Water, label: Label {
+    if start.leads_to(moves, end) { not end.is_gushing(label) }
+  }
+}
+
 pub spec fn always_works(network: Network, moves: [Move]) -> Bool {
   every start: Water {
     if identical(start.network, network) { makes_safe(start, moves) }
@@ -118,12 +124,13 @@ pub fn remaining(water: Water, plan: [Move]) -> List<Move> {
 
 // Returns the steps that finish her job from this state. The fewest would build on whatever she has
 // shut. If that would cut off a machine that has water now, and that the plan keeps supplied, they
-// begin by putting back what's to blame.
+// begin by putting back what's to blame. They end by shutting any drains that would be gushing.
 pub fn finish(water: Water, plan: [Move]) -> List<Move> {
   proved require always_works(water.network, plan)
 
   claim makes_safe(water, result)
   claim result.is_empty() == not water.pressurized.has(water.network.hose)
+  claim result.is_empty() or leaves_none_gushing(water, result)
 
   if water.is_hose_safe() { return [] }
 
@@ -136,7 +143,17 @@ pub fn finish(water: Water, plan: [Move]) -> List<Move> {
     if end.dry_machines().all(machine => may_be_dry.has(machine)) { to_reopen = fewer }
   }
 
-  finish_after_reopening(water, to_reopen, plan)
+  then_stop_gushing(water, finish_after_reopening(water, to_reopen, plan))
+}
+
+fn then_stop_gushing(water: Water, steps: [Move]) -> List<Move> {
+  proved require makes_safe(water, steps)
+
+  claim makes_safe(water, result) and leaves_none_gushing(water, result)
+
+  finished = water.after(steps)
+  shutting = finished.gushing_drains().map(drain => Move.shut(drain))
+  steps + shutting
 }
 
 fn finish_after_reopening(water: Water, labels: [Label], plan: [Move]) -> List<Move> {

@@ -63,6 +63,7 @@ test "whichever two things she has turned, she's never blamed for doing as the r
 
       next = Review.of(job, plant.textbook)
       expect next.grade() != :dangerous
+      expect next.left_gushing == review.left_gushing
       expect next.needlessly_dry.all(machine => review.needlessly_dry.has(machine))
       expect next.needlessly_shut.all(label => review.needlessly_shut.has(label))
     }

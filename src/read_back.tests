@@ -104,20 +104,26 @@ test "each failure's lines lead unbroken from the hose to a source or to trapped
   })
 }
 
-test "doing as the report says makes the hose safe, and no sooner than its last step" {
+test "doing as the report says makes the hose safe no sooner than it must, and stops any gushing" {
   set_time_limit(120s)
   for_each_report(desk => {
     var now = desk.declaration
-    for line in desk.lines_under("To make it safe") {
-      expect now.pressurized.has(now.map.hose())
+    steps = desk.lines_under("To make it safe")
+    for line in steps {
       (verb, some(phrase)) = line.cut(' ') else panic("{line} says nothing")
       symbol = desk.look_up(phrase)
+
+      // All that's left to do once the hose is safe is to shut drains that are gushing.
+      shuts_drain = line.starts_with("Shut drain")
+      expect now.pressurized.has(now.map.hose()) != shuts_drain
+      if shuts_drain { expect labels_of(now.map.gushing_drains()).has(symbol.label) }
       expect verb == verb_to_turn(symbol.glyph, symbol.is_reversed)
       turn(edit now.app, symbol.label)
       now = declare(now.app, now.pressurized)
     }
 
     expect not now.pressurized.has(now.map.hose())
+    expect steps.is_empty() or now.map.gushing_drains().is_empty()
   })
 }
 

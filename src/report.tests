@@ -100,3 +100,23 @@ test "a drain that gushed at first and is now dry isn't listed" {
 test "a pump that the job needed for a while isn't listed, though she could have restarted it" {
   expect report_after("P1 V1 D1 D1 V4 V8 V1", tagged: "V4 V8") == ""
 }
+
+fn steps_after(turned: Str, number: u32 = 0) -> Text {
+  report_after(turned, number).cut_text("To make it safe:\n").1 else panic("there are no steps")
+}
+
+test "a failed job's steps end by shutting a drain that would still be gushing" {
+  expect not report_after("D2 V4").contains("Left gushing")
+  expect steps_after("D2 V4") == """
+    Shut valve V8 in the valve pit (not drawn)
+    Open drain D1 in the valve pit
+    Shut drain D2 in the meter room
+    """
+}
+
+test "a gushing drain that the steps will run dry is left open" {
+  expect steps_after("D1") == """
+    Shut valve V4 in the filter gallery
+    Shut valve V8 in the valve pit (not drawn)
+    """
+}

@@ -9,7 +9,7 @@ import ./water {
 
 pub data Review {
   hazards: List<Hazard>,
-  // What would make the hose safe from here.
+  // What would make the hose safe from here, and leave no drain gushing.
   still_to_do: List<Move>,
   // Valves and pumps that she has shut, and that the job didn't need.
   needlessly_shut: List<Label>,
@@ -39,6 +39,9 @@ pub fn Review.of(job: Job, textbook: [Move]) -> Review {
   // What she's told to do does make the hose safe, and she's told nothing if it's safe already.
   claim plan.makes_safe(job.water, result.still_to_do)
   claim result.still_to_do.is_empty() == not job.water.pressurized.has(job.water.network.hose)
+
+  // Once she has done it all, no drain is gushing.
+  claim result.still_to_do.is_empty() or plan.leaves_none_gushing(job.water, result.still_to_do)
 
   // She's blamed only for what she found open and has left shut.
   claim every label in result.needlessly_shut {
