@@ -265,7 +265,7 @@ fn is_safe_without(start: Water, moves: [Move], labels: [Label]) -> Bool {
   spared.is_hose_safe()
 }
 
-fn without(moves: [Move], labels: [Label]) -> List<Move> {
+pub fn without(moves: [Move], labels: [Label]) -> List<Move> {
   claim result == leaving_alone(labels, moves)
 
   moves.filter(move => not labels.has(move.label))

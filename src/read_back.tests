@@ -104,14 +104,19 @@ test "each failure's lines lead unbroken from the hose to a source or to trapped
   })
 }
 
+// Returns a step's verb, and what it tells her to turn.
+fn Desk.read_step(self, line: Str) -> (Text, Symbol) {
+  (verb, some(phrase)) = line.cut_text(", or ").0.cut(' ') else panic("{line} says nothing")
+  (verb, @look_up(phrase))
+}
+
 test "doing as the report says makes the hose safe no sooner than it must, and stops any gushing" {
   set_time_limit(120s)
   for_each_report(desk => {
     var now = desk.declaration
     steps = desk.lines_under("To make it safe")
     for line in steps {
-      (verb, some(phrase)) = line.cut(' ') else panic("{line} says nothing")
-      symbol = desk.look_up(phrase)
+      (verb, symbol) = desk.read_step(line)
 
       // All that's left to do once the hose is safe is to shut drains that are gushing.
       shuts_drain = line.starts_with("Shut drain")
@@ -125,6 +130,50 @@ test "doing as the report says makes the hose safe no sooner than it must, and s
     expect not now.pressurized.has(now.map.hose())
     expect steps.is_empty() or now.map.gushing_drains().is_empty()
   })
+}
+
+test "a step that shuts what no route names says what the map shows if she leaves it out" {
+  set_time_limit(120s)
+  for_each_report(desk => {
+    routes = desk.lines_under("From the hose").join(" ")
+    steps = desk.lines_under("To make it safe")
+    labels = steps.map(line => desk.read_step(line).1.label)
+    for at, line in steps {
+      shuts = line.starts_with("Shut valve") or line.starts_with("Stop")
+      if shuts and not routes.contains(" {labels[at]} in the ") {
+        skipped = desk.map_after(labels[..at] + labels[at + 1..])
+        expect line.cut_text(", or ").1 == consequence(skipped, desk.map_after(labels))
+      } else {
+        expect not line.contains(", or ")
+      }
+    }
+  })
+}
+
+fn Desk.map_after(self, labels: [Text]) -> Tracing {
+  var app = @declaration.app
+  for label in labels { turn(edit app, label) }
+  declare(app, []).map
+}
+
+// No plant has ten sources or ten drains, so their labels sort as text.
+fn consequence(skipped: Tracing, finished: Tracing) -> Text {
+  sources = labels_of(skipped.running_sources())
+  for source in sources {
+    if skipped.flood([skipped.labeled(source).line()]).has(skipped.hose()) {
+      return "{source} will feed the hose"
+    }
+  }
+
+  ahead = finished.flood([finished.hose()])
+  drains = labels_of(finished.open_drains().filter(drain => ahead.has(drain.line())))
+  for source in sources {
+    reached = skipped.flood([skipped.labeled(source).line()])
+    drain = drains.first_where(drain => reached.has(skipped.labeled(drain).line())) else continue
+    return "{source} will feed drain {drain}"
+  }
+
+  panic("nothing would be fed")
 }
 
 // The warning is cautious, but in these shifts it's given only where the hose does fill.

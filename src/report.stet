@@ -3,6 +3,7 @@ import ./describe { capitalized }
 import ./layout { pipe_name }
 import ./network { Label, Pipe }
 import ./plant { Plant }
+import ./reason { Reason }
 import ./review { Grade, Review }
 import ./verdict { Hazard }
 import ./water { Move, Water }
@@ -45,7 +46,7 @@ pub fn sections(plant: Plant, water: Water, review: Review) -> List<Section> {
     listing(plant, "Left gushing", review.left_gushing),
     Section {
       heading: "To make it safe",
-      lines: review.still_to_do.map(move => instruction(plant, move)),
+      lines: review.still_to_do.map(move => instruction(plant, move, review.reasons)),
     },
     Section { heading: "What the drawing didn't show", lines: plant.corrections },
   ]
@@ -83,10 +84,8 @@ fn explain(plant: Plant, water: Water, hazard: Hazard) -> Section {
   Section { heading, lines }
 }
 
-// A bypass may join the same two pipes as the valve that it goes round, so there can be several.
 fn passages(plant: Plant, water: Water, pipe: Pipe, upstream: Pipe) -> Text {
-  passing = water.network.links.filter(link => link.beyond(water.open, :upstream, pipe) == upstream)
-  passing.map(link => locate(plant, link.label)).join(", and by ")
+  verdict.passages(water, pipe, upstream).map(label => locate(plant, label)).join(", and by ")
 }
 
 fn locate(plant: Plant, label: Str) -> Text {
@@ -96,7 +95,7 @@ fn locate(plant: Plant, label: Str) -> Text {
   "{fitting.title()} in the {plant.building.name_at(spot)}{remark}"
 }
 
-fn instruction(plant: Plant, move: Move) -> Text {
+fn instruction(plant: Plant, move: Move, reasons: [Reason]) -> Text {
   verb = match (plant.actual.piping.labeled(move.label).kind, move.opens) {
     (:pump(_), true) => "Start"
     (:pump(_), false) => "Stop"
@@ -104,5 +103,8 @@ fn instruction(plant: Plant, move: Move) -> Text {
     (_, false) => "Shut"
   }
 
-  "{verb} {locate(plant, move.label)}"
+  step = "{verb} {locate(plant, move.label)}"
+  reason = reasons.first_where(reason => reason.to_shut == move.label) else return step
+  fed = if reason.drain is some(drain) { "drain {drain}" } else { "the hose" }
+  "{step}, or {reason.source} will feed {fed}"
 }

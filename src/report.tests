@@ -1,9 +1,15 @@
 // In apprentice plant 0, the drawing says to shut V4 and open D1. V8 is on a forgotten bypass.
 import ./job { Job }
+import ./plant { Level }
 
 // Leaves out the corrections to the drawing, which always come last.
-fn report_after(turned: Str, number: u32 = 0, tagged: Str = "") -> Text {
-  plant = Plant.generate(:apprentice, number)
+fn report_after(
+  turned: Str,
+  number: u32 = 0,
+  tagged: Str = "",
+  level: Level = :apprentice,
+) -> Text {
+  plant = Plant.generate(level, number)
   var job = Job.new(plant.actual.network)
   for label in turned.words() { job.turn(label) }
   for label in tagged.words() { job.toggle_tag(label) }
@@ -75,7 +81,7 @@ test "she isn't told to finish the job by cutting off machines that still have w
     To make it safe:
     Open valve V3 in the filter gallery
     Shut valve V1 in the old scullery
-    Shut valve V2 in the pump hall
+    Shut valve V2 in the pump hall, or T1 will feed the hose
     """
 }
 
@@ -101,8 +107,9 @@ test "a pump that the job needed for a while isn't listed, though she could have
   expect report_after("P1 V1 D1 D1 V4 V8 V1", tagged: "V4 V8") == ""
 }
 
-fn steps_after(turned: Str, number: u32 = 0) -> Text {
-  report_after(turned, number).cut_text("To make it safe:\n").1 else panic("there are no steps")
+fn steps_after(turned: Str, number: u32 = 0, level: Level = :apprentice) -> Text {
+  report_after(turned, number, level: level).cut_text("To make it safe:\n").1
+    else panic("there are no steps")
 }
 
 test "a failed job's steps end by shutting a drain that would still be gushing" {
@@ -119,4 +126,16 @@ test "a gushing drain that the steps will run dry is left open" {
     Shut valve V4 in the filter gallery
     Shut valve V8 in the valve pit (not drawn)
     """
+}
+
+test "a step that's on none of the routes says why it's needed" {
+  expect steps_after("V1", 21) == """
+    Open valve V1 in the boiler room
+    Shut valve V2 in the loading bay, or M1 will feed the hose
+    Shut valve V3 in the dosing room
+    Open drain D1 in the pump hall
+    """
+
+  expect steps_after("V2", 13, :mechanic).lines().filter(line => line.contains(", or "))
+    == ["Shut valve V3 in the dosing room, or M1 will feed the hose"]
 }

@@ -2,6 +2,7 @@
 import ./job { Job }
 import ./network { Label }
 import ./plan
+import ./reason { Reason }
 import ./verdict { Hazard }
 import ./water {
   Move, Water, adds_no_pressure, dry_alike, is_fed, replays_join, replays_start_alike,
@@ -11,6 +12,8 @@ pub data Review {
   hazards: List<Hazard>,
   // What would make the hose safe from here, and leave no drain gushing.
   still_to_do: List<Move>,
+  // Why it shuts the valves and pumps that none of the hazards names.
+  reasons: List<Reason>,
   // Valves and pumps that she has shut, and that the job didn't need.
   needlessly_shut: List<Label>,
   // Whether putting those back, once the hose is safe, could let trapped pressure into it.
@@ -42,6 +45,12 @@ pub fn Review.of(job: Job, textbook: [Move]) -> Review {
 
   // Once she has done it all, no drain is gushing.
   claim result.still_to_do.is_empty() or plan.leaves_none_gushing(job.water, result.still_to_do)
+
+  // Each reason is for one of the steps, and is true.
+  claim every reason in result.reasons {
+    result.still_to_do.has(Move { label: reason.to_shut, opens: false })
+      and reason.holds(job.water, result.still_to_do)
+  }
 
   // She's blamed only for what she found open and has left shut.
   claim every label in result.needlessly_shut {
@@ -121,9 +130,11 @@ pub fn Review.of(job: Job, textbook: [Move]) -> Review {
 
   unavoidable = by_the_book.dry_machines()
   needless = needlessly_shut(start, job, textbook, still_to_do)
+  hazards = all_hazards(job.water, still_to_do)
   Review {
-    hazards: all_hazards(job.water, still_to_do),
+    hazards,
     still_to_do,
+    reasons: reasons_for(job.water, still_to_do, hazards),
     needlessly_shut: needless,
     warns_of_pressure: not plan.is_safe_to_reopen(job.water, still_to_do, needless),
     needlessly_dry: job.water.dry_machines().filter(machine => not unavoidable.has(machine)),
@@ -186,6 +197,21 @@ fn all_hazards(water: Water, still_to_do: [Move]) -> List<Hazard> {
   }
 
   found
+}
+
+fn reasons_for(water: Water, still_to_do: [Move], hazards: [Hazard]) -> List<Reason> {
+  claim every reason in result {
+    still_to_do.has(Move { label: reason.to_shut, opens: false })
+      and reason.holds(water, still_to_do)
+  }
+
+  var reasons = List<Reason>()
+  for move in still_to_do {
+    if move.opens or hazards.any(hazard => hazard.names(water, move.label)) { continue }
+    if Reason.of(water, still_to_do, move.label) is some(reason) { reasons.push(reason) }
+  }
+
+  reasons
 }
 
 fn needlessly_shut(start: Water, job: Job, textbook: [Move], still_to_do: [Move]) -> List<Label> {

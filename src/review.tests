@@ -93,6 +93,7 @@ test "a valve that only feeds the drain has to be shut, but has no route to the 
   review = review_of("-V2 +D2", "", network)
   expect review.still_to_do == moves("-V3")
   expect review.hazards == [Hazard { cause: :trapped, route: [2] }]
+  expect review.reasons == [Reason { to_shut: "V3", source: "P1", drain: "D2" }]
 }
 
 test "there's a route past whatever is still to be shut, if it feeds the hose" (tangle: Tangle) {
@@ -116,6 +117,17 @@ fn goes_past(network: Network, hazard: Hazard, label: Label) -> Bool {
   hazard.route.find(valve.from) is some(from)
     and hazard.route.find(valve.to) is some(to)
     and (from - to).abs() == 1
+}
+
+test "each valve or pump to shut is on a route or has a reason, and not both" (tangle: Tangle) {
+  network = tangle.network()
+  textbook = plan.find(network) else return
+  job = job_after(network, tangle.moves())
+  review = Review.of(job, textbook)
+  to_shut = review.still_to_do.filter(move => not move.opens and not move.label.starts_with("D"))
+  unnamed =
+    to_shut.filter(move => not review.hazards.any(hazard => hazard.names(job.water, move.label)))
+  expect review.reasons.map(reason => reason.to_shut) == unnamed.map(move => move.label)
 }
 
 test "doing just what the reviews say, from the start, is faultless" (tangle: Tangle) {

@@ -7,6 +7,21 @@ pub type Cause = source(Label) | trapped
 // `route` begins with the hose's own pipe, and goes against the flow to the cause.
 pub data Hazard { cause: Cause, route: List<Pipe> }
 
+// Whether the route goes through this valve, or ends at this source.
+pub fn Hazard.names(self, water: Water, label: Label) -> Bool {
+  for at in 1..@route.size {
+    if passages(water, @route[at - 1], @route[at]).has(label) { return true }
+  }
+
+  @cause == :source(label)
+}
+
+// A bypass may join the same two pipes as the valve that it goes round, so there can be several.
+pub fn passages(water: Water, pipe: Pipe, upstream: Pipe) -> List<Label> {
+  passing = water.network.links.filter(link => link.beyond(water.open, :upstream, pipe) == upstream)
+  passing.map(link => link.label)
+}
+
 // Returns the shortest route to each source that can reach the hose. If there's none and the hose
 // holds pressure anyway, it returns the route to the far end of the water that's trapped behind it.
 pub fn hazards(water: Water) -> List<Hazard> {
