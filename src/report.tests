@@ -139,3 +139,11 @@ test "a step that's on none of the routes says why it's needed" {
   expect steps_after("V2", 13, :mechanic).lines().filter(line => line.contains(", or "))
     == ["Shut valve V3 in the dosing room, or M1 will feed the hose"]
 }
+
+// In plant 354, these leave the hose cut off, but with D2 on a pipe that the main still reaches.
+test "a step that only keeps a source from the hose's drain names the drain" {
+  expect steps_after("P1 V4 V5", 354) == """
+    Shut valve V1 in the workshop, or M1 will feed drain D2
+    Open drain D2 in the boiler room
+    """
+}
