@@ -22,6 +22,8 @@ pub type App {
   // Where she's pointing on a map.
   pub readonly cursor: Spot,
   pub readonly dangerous_calls: Size = 0,
+  // How many moves she had made when she last declared the hose ready.
+  declared_after: Size? = none,
   // What came of her last action.
   pub readonly notice: Text = "",
 }
@@ -153,6 +155,8 @@ pub fn App.declare(edit self) {
   }
 
   judgment = Review.of(@job, @plant.textbook)
-  if judgment.grade() is :dangerous { @dangerous_calls += 1 }
+  is_repeat = @declared_after == @job.moves.size
+  if judgment.grade() is :dangerous and not is_repeat { @dangerous_calls += 1 }
+  @declared_after = @job.moves.size
   @go_to(:verdict_map(judgment))
 }

@@ -121,6 +121,50 @@ test "she can go back and mend a dangerous job, but it's remembered" {
   expect screen.contains(report.headline(:faultless)) and screen.contains("1 dangerous call")
 }
 
+// Goes back to work after a verdict, does the job properly, and returns the report.
+fn Player.mend(edit self) -> Text {
+  @press("\x1b")
+  @work("V4 V8", " t")
+  @work("D1", " ")
+  @work("H1", "\r\r")
+}
+
+test "declaring again without turning anything gives the verdict again, and isn't counted" {
+  var player = Player.new(0)
+  verdict = player.press("\r\r")
+  player.press("\x1b")
+  player.work("G1", "c ")
+  expect player.work("V6", "t ").contains("DO NOT OPERATE")
+  expect player.work("H1", "\r\r") == verdict
+  expect player.mend().contains("But you made 1 dangerous call before this one.")
+}
+
+test "declaring again after any turn is another dangerous call, even if she turned it back" {
+  var player = Player.new(0)
+  player.press("\r")
+  player.press("\x1b")
+  player.work("V6", "  ")
+  player.work("H1", "\r")
+  player.press("\x1b")
+  player.press("\r")
+  expect player.mend().contains("But you made 2 dangerous calls before this one.")
+}
+
+test "her first declaration after a restart is counted" {
+  var player = Player.new(0)
+  player.press("\rr \r")
+  expect player.mend().contains("But you made 1 dangerous call before this one.")
+}
+
+test "a tag that she hangs after a verdict counts toward the next one" {
+  var player = Player.new(0)
+  player.work("V4 V8 D1", " ")
+  expect player.work("H1", "\r").contains(report.headline(:untidy))
+  player.press("\x1b")
+  player.work("V4 V8", "t")
+  expect player.work("H1", "\r").contains(report.headline(:faultless))
+}
+
 test "a safe job with faults is told so, and what they are" {
   var player = Player.new(0)
   player.work("V4 V8 D1 P1", " ")
