@@ -5,7 +5,7 @@ import ./network {
   Label, Lineup, Link, Network, Outlet, Pipe, Trail, joins_its_ends, routes_carry_over,
   routes_reverse, routes_stay_in,
 }
-import ./water { Move, Water, is_fed, replays_join }
+import ./water { Move, Water, adds_no_pressure, is_fed, replays_join }
 
 // Whether these moves leave the hose with no pressure.
 pub spec fn makes_safe(start: Water, moves: [Move]) -> Bool {
@@ -153,6 +153,8 @@ fn then_stop_gushing(water: Water, steps: [Move]) -> List<Move> {
 
   finished = water.after(steps)
   shutting = finished.gushing_drains().map(drain => Move.shut(drain))
+  proof replays_join(water, steps, finished, shutting)
+  proof shutting_is_harmless(finished, shutting)
   steps + shutting
 }
 

@@ -12,11 +12,12 @@ pub fn Reason.of(water: Water, steps: [Move], to_shut: Label) -> Reason? {
   claim if result is some(reason) { reason.to_shut == to_shut and reason.holds(water, steps) }
 
   skipped = water.after(plan.without(steps, [to_shut]))
+  finished = water.after(steps)
   if first_source(skipped, water.network.hose) is some(source) {
     return Reason { to_shut, source, drain: none }
   }
 
-  for drain in ways_out(water.after(steps)) {
+  for drain in ways_out(finished) {
     source = first_source(skipped, drain.pipe) else continue
     return Reason { to_shut, source, drain: drain.label }
   }

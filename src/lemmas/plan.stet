@@ -177,3 +177,30 @@ proof fn stays_drained(start: Water, moves: [Move], widest: Lineup, drain: Outle
     routes_carry_over(network, end.open, widest)
   }
 }
+
+// Shutting things puts pressure nowhere new, and starts no drain gushing.
+proof fn shutting_is_harmless(start: Water, moves: [Move]) {
+  require every move in moves { not move.opens }
+
+  claim every end: Water {
+    if start.leads_to(moves, end) {
+      every pipe in end.pressurized { start.pressurized.has(pipe) }
+    }
+  }
+
+  claim every end: Water, label: Label {
+    if start.leads_to(moves, end) and end.is_gushing(label) { start.is_gushing(label) }
+  } by {
+    routes_carry_over(start.network, end.open, start.open)
+  }
+
+  last = moves.last() else return
+  shutting_is_harmless(start, moves[..moves.size - 1])
+  prove every earlier: Water, end: Water {
+    if end.follows(earlier, last) {
+      every pipe in end.pressurized { earlier.pressurized.has(pipe) }
+    }
+  } by {
+    adds_no_pressure(earlier, last, end)
+  }
+}
