@@ -1,6 +1,6 @@
 # Walking Down the Pipes
 
-A maintenance trainer for the terminal. A hose has to come off somewhere in a generated pump house. Cut it off from every source, drain it and tag your valves, and leave the rest of the plant running. You have a drawing, but the plant has been altered since, and trusting the drawing leaves the hose under pressure.
+A maintenance trainer for the terminal. A hose has to come off somewhere in a generated pump house. Cut it off from every source, drain it and tag your valves, and leave the rest of the plant running, with no drain gushing. You have a drawing, but the plant has been altered since, and trusting the drawing leaves the hose under pressure.
 
     ▒▒▒▒▒▒▒▒▒▒▒▒▒▒▒▒▒▒▒▒▒▒▒▒▒▒▒▒▒▒▒▒▒▒▒▒▒▒▒▒▒▒▒▒▒▒▒▒▒
     ▒            E2  V7     ▒                       ▒
@@ -12,7 +12,7 @@ A maintenance trainer for the terminal. A hose has to come off somewhere in a ge
     ▒                   │   ▒                       ▒
     ▒▒▒▒▒▒▒▒▒▒▒   ▒▒▒▒▒▒│▒▒▒▒▒▒▒▒▒▒▒▒▒▒▒▒▒▒▒▒▒▒▒▒▒▒▒▒
 
-When you declare the hose ready, you see the real plant with the remaining routes for pressure, and a report that lists those routes pipe by pipe, along with whatever you shut off unnecessarily.
+When you declare the hose ready, you see the real plant with the remaining routes for pressure, and a report that lists those routes pipe by pipe, along with whatever you shut off unnecessarily. After a failure it gives the steps that would make the hose safe, and says why you have to shut anything that's on none of the routes. After a safe job it lists any missing tags and gushing drains.
 
 ## Running it
 
@@ -46,7 +46,8 @@ These hold for any network of pipes and valves, after any moves. The proofs begi
 **The verdict**
 - The hose is never called safe while it holds pressure, or while a source or a pipe that holds pressure has an open route to it. It's never called dangerous while it has no pressure.
 - Every failure has at least one list of pipes, and one for each source that reaches the hose. Each list starts at the hose, is unbroken, and ends at the running source that it names, or at a pipe with trapped pressure.
-- The steps under "To make it safe" do make it safe, and there are some just when it isn't. They don't mention any tags that you have to take off first.
+- The steps under "To make it safe" do make it safe and leave no drain gushing, and there are some just when it isn't safe. They don't mention any tags that you have to take off first.
+- A reason that's given for a step is true: if you did all the other steps, the source that it names would reach the hose, or else would reach the drain that it names. That drain is one that the hose empties through when you do them all, and it's named only if no source would reach the hose.
 - The verdict's pages hold the verdict on your job as it stands, worked out from the real plant's network and not the drawing's.
 
 **Faults in the work**
@@ -55,6 +56,7 @@ These hold for any network of pipes and valves, after any moves. The proofs begi
 - Unless you're warned of trapped pressure, you can finish the job and then put back any of that, in any order, and the hose stays safe.
 - A machine is listed just if it's dry, and the textbook's job, which is safe, would have kept it supplied.
 - After a safe job, a tag is called missing from just those shut valves and stopped pumps that have none and would pressurize the hose. After a faultless job, turning any one thing that has no tag leaves the hose safe.
+- After a safe job, just the open drains that a source is feeding are listed as left gushing, and after a failed job none is. A job is never faultless while a drain is gushing.
 
 The proofs are about calls that return, and don't rule out a crash or an endless search.
 
@@ -66,6 +68,9 @@ The proofs are about calls that return, and don't rule out a crash or an endless
 - That the network is the one on the screen. On plants of each level, a test traces the characters of the verdict's map after every move, and works out the pressure from those alone. It compares each pipe's extent and pressure, the gauges, drains and machines, which sources are blamed, each pipe of each route, and the lines that are drawn heavy.
 - The report's lines. A test reads them back against the traced map and drawing, and carries out "To make it safe" from its words. Another scrolls through long reports at 80 by 24.
 - Which routes are listed: the shortest to each source, one past each valve that's still to be shut and feeds the hose, and the one to the farthest trapped pipe.
+- Which steps have a reason: each that shuts a valve or stops a pump that no route names, and no other. That it names the first source and drain that fit.
+- That the steps shut drains last, and only those that would be gushing.
+- That declaring again counts as another dangerous call just if you've turned something since.
 - That doing as "To make it safe" says never gets another machine or valve listed as shut off or dry unnecessarily.
 - That the warning of trapped pressure isn't given for nothing, in some sample jobs. It can be in others.
 - That no other choice of valves to shut leaves fewer machines dry than the textbook's. Opening a cross-tie that's usually shut sometimes does.
