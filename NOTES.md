@@ -4,21 +4,22 @@
 None.
 
 ## Rules that must always hold
-1. I'm never told that the hose is safe while water from a source can reach it.
+1. I'm never told that the hose is safe while water from a source can reach it, even as a trickle.
 2. A section that I close off stays pressurized until it's drained, and draining it does release it.
 3. Every failure comes with an unbroken list of pipes from the hose to a source or to trapped pressure.
 4. The verdict follows the pipes that I can walk along, whatever the drawing says.
 5. I'm never blamed for shutting off something that the job needed.
-6. Every pump house can be walked, and its job can be done without a fault.
+6. Every pump house can be walked, and its job can be done without a fault, worn valve and all.
 7. Nothing that I've tagged moves until I take the tag off.
 8. I'm never graded faultless while a drain is gushing.
 9. If I do all that "To make it safe" says, the hose is safe and no drain is gushing.
 10. The reason that's given for a step is true of the real pipes.
+11. If I've proved the hose dead, and turned no valve or pump since, the verdict is SAFE.
 
 ## Other rules
-- A pipe is at 6 bar or at none. Nothing leaks, and a one-way valve always holds.
+- A pipe is at 6 bar or at none. Every valve holds, unless it's the plant's one worn valve.
 - The town main and a roof tank are always on. A pump is a source only while it runs, and a stopped one lets no pressure out.
-- A drain that a source is still feeding gushes, and relieves nothing. A drain may be shut again once it has done its work.
+- An open drain that a source reaches by more than a trickle gushes, and relieves nothing. A drain may be shut again once it has done its work.
 - Once the hose is safe, each drain that's gushing is listed under "Left gushing", after the missing tags. That's a fault in the work, and not a dangerous call. The work order warns her of it.
 - Trapped pressure spreads through a valve that's opened before it drains, so it can lodge behind a one-way valve.
 - A failure lists the shortest route to each source, and a route past each valve or pump that's still to be shut and would feed the hose once the others were. One that only feeds the drain has no route. Trapped pressure is listed only if no source reaches the hose, and its route ends at the farthest pipe that holds it.
@@ -27,10 +28,30 @@ None.
 - A step that shuts a valve or stops a pump that no route names ends with what would happen if she left out only that step: ", or M1 will feed the hose" if a source would reach it, and otherwise ", or M1 will feed drain D1". That's a drain that the hose empties through when she does every step. Of several sources or drains, the first by letter and then by number is named.
 - Equipment that's shut off unnecessarily means both the valves and pumps, and the machines left dry. The report lists both.
 - Something that the job needed for a while isn't listed, even if she could have put it back since.
+- Where a one-way valve leads out of the hose's own pipe, no hand valve on the pipe that it leads into is ever unnecessary. Machines that this leaves dry are judged as usual.
+- A valve that's shut only to stop a drain gushing is unnecessary.
 - Only what's still shut at the declaration can be called unnecessary. If either of two would have done, only one is listed.
 - A valve that she needn't have shut is listed even if it now holds back trapped pressure. The report then warns her to drain the hose again if she puts it back. The warning is cautious, and now and then that pressure would only have run out of a drain.
-- A machine is listed as dry unnecessarily only if shutting the valves nearest to the hose would have kept it supplied. She isn't expected to open a shut cross-tie to keep a machine supplied.
-- A tag is needed on each valve or pump that would by itself pressurize the hose again, even a valve that was found shut. Tags are judged only once the hose is safe, and a missing one is a fault in the work, not a failure.
+- A machine is listed as dry unnecessarily only if shutting the sound valves nearest to the hose would have kept it supplied. She isn't expected to open a shut cross-tie to keep a machine supplied.
+- A tag is needed on each valve or pump that would by itself let pressure or a trickle into the hose again, even a valve that was found shut. Tags are judged only once the hose is safe, and a missing one is a fault in the work, not a failure.
 - She sees the room that she's in, and remembers those that she has visited.
 - She can go back to work after a failure, and a later report counts her dangerous calls. Declaring again isn't another unless she has turned something since, even if she turned it back. Walking, chalking, tagging and a turn that a tag refuses aren't turning. A restart clears the count. Nothing is saved.
 - A level's plant has one, two or three dangerous alterations, and one added machine. The kinds are a bypass with a hand valve, a bypass with a one-way valve, a sump pump, a valve that was removed, and a one-way valve in front of the drain.
+
+### Worn valves
+- About half of the mechanic's and master's plants have one, fixed by the plant's number, and apprentice plants have none. It's a hand or one-way valve that the textbook job would rely on if it were sound. It changes no pipe, and nothing on the drawing.
+- `--worn V4` or `--worn none` chooses for that plant alone, at any level, restarts included. It's refused like any bad option if there's no plant number or no such valve, or if the job couldn't be done without a fault.
+- Where a sound valve would stop water, the worn one passes a trickle. A source reaches whatever its trickle reaches, and trapped pressure spreads and drains through the worn valve too.
+- An open drain that only a trickle reaches "is open and trickling". It isn't gushing, and does release pressure. A pipe that only a trickle reaches is at 0.0 bar while it can empty through such a drain, and otherwise at 6.0.
+- A machine that only a trickle reaches has lost its supply.
+- While any drain is trickling, the worn valve's description adds "It hisses." Otherwise it looks sound until the verdict.
+- A hose that a source reaches is never safe. If it's at 0.0 bar, the headline is "NOT SAFE. Water is still reaching the hose."
+- A route that names the worn valve adds "(worn)", after any "(not drawn)". "What the drawing didn't show" ends by naming it.
+- The steps never shut the worn valve, and their reasons count a trickle as feeding.
+- The worn valve is never unnecessary, and nor is anything that the textbook job would shut if it were sound.
+
+### Proving the hose dead
+- In every plant, she has to prove the hose dead after she last turns a valve or a pump. Turning a drain doesn't undo her proof.
+- She proves it by standing, even in passing, at an open, dry drain that the hose can empty through, or at a gauge on the hose's own pipe that reads 0.0 while the hose has no open drain to empty through. Nothing tells her beforehand that it has counted.
+- A safe job without that lists "Not proved dead", after "Left gushing". That's a fault in the work, and not a dangerous call. A failed job doesn't list it.
+- The work order warns of worn valves, and asks for the proof.
