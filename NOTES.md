@@ -28,7 +28,7 @@ None.
 - A step that shuts a valve or stops a pump that no route names ends with what would happen if she left out only that step: ", or M1 will feed the hose" if a source would reach it, and otherwise ", or M1 will feed drain D1". That's a drain that the hose empties through when she does every step. Of several sources or drains, the first by letter and then by number is named.
 - Equipment that's shut off unnecessarily means both the valves and pumps, and the machines left dry. The report lists both.
 - Something that the job needed for a while isn't listed, even if she could have put it back since.
-- Where a one-way valve leads out of the hose's own pipe, no hand valve on the pipe that it leads into is ever unnecessary. Machines that this leaves dry are judged as usual.
+- Where a one-way valve leads out of the hose's own pipe, no hand valve on the pipe that it leads into is ever unnecessary. Machines that this leaves dry are judged as usual, and so is any other valve that she has shut, even if it's her backup that makes it unnecessary.
 - A valve that's shut only to stop a drain gushing is unnecessary.
 - Only what's still shut at the declaration can be called unnecessary. If either of two would have done, only one is listed.
 - A valve that she needn't have shut is listed even if it now holds back trapped pressure. The report then warns her to drain the hose again if she puts it back. The warning is cautious, and now and then that pressure would only have run out of a drain.

@@ -14,6 +14,8 @@ pub fn label_order(label: Str) -> (Text, Size, Text) { (label.first_bytes(1), la
 // has no handle, and always passes water from `from` to `to`.
 pub data Link { label: Label, from: Pipe, to: Pipe, is_one_way: Bool = false }
 
+pub fn Link.is_on(self, pipe: Pipe) -> Bool { @from == pipe or @to == pipe }
+
 // A pump can be stopped. Any other source is always on.
 pub data Source { label: Label, pipe: Pipe, is_pump: Bool = false }
 

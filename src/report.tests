@@ -103,6 +103,18 @@ test "a drain that gushed at first and is now dry isn't listed" {
     """
 }
 
+test "backing up the one-way valve out of the hose's pipe isn't a fault" {
+  expect report_after("V4 V8 V5 D1", tagged: "V4 V8") == ""
+}
+
+test "a valve that's shut only to stop a drain gushing is unnecessary" {
+  expect report_after("V4 V8 D1 D2 V1 P1", tagged: "V4 V8").starts_with("""
+    Shut off unnecessarily:
+    Valve V1 in the old scullery
+    Well pump P1 in the store
+    """)
+}
+
 test "a pump that the job needed for a while isn't listed, though she could have restarted it" {
   expect report_after("P1 V1 D1 D1 V4 V8 V1", tagged: "V4 V8") == ""
 }

@@ -1,4 +1,5 @@
 // The instructor's judgment of a job, when the trainee declares the hose ready.
+import ./excuses
 import ./job { Job }
 import ./network { Label }
 import ./plan
@@ -57,7 +58,13 @@ pub fn Review.of(job: Job, textbook: [Move]) -> Review {
     job.water.network.usual_lineup.has(label) and not job.water.open.has(label)
   }
 
-  claim lists_what_was_needless(job, result.still_to_do, result.needlessly_shut)
+  claim every label in excuses.of(job.water.network) { not result.needlessly_shut.has(label) }
+  claim lists_what_was_needless(
+    job,
+    result.still_to_do,
+    excuses.of(job.water.network),
+    result.needlessly_shut,
+  )
 
   // If she puts back all that's listed after a safe job, no source reaches the hose.
   claim if result.hazards.is_empty() and not result.needlessly_shut.is_empty() {
@@ -129,7 +136,7 @@ pub fn Review.of(job: Job, textbook: [Move]) -> Review {
   }
 
   unavoidable = by_the_book.dry_machines()
-  needless = needlessly_shut(start, job, textbook, still_to_do)
+  needless = needlessly_shut(start, job, textbook, still_to_do, excuses.of(job.water.network))
   hazards = all_hazards(job.water, still_to_do)
   Review {
     hazards,
@@ -148,16 +155,29 @@ spec fn is_start_of(job: Job, start: Water) -> Bool {
 }
 
 // Whether the finished job would be safe if she had left all of these alone, and wouldn't be if she
-// had also left alone any one other thing that she has shut.
-spec fn lists_what_was_needless(job: Job, still_to_do: [Move], labels: [Label]) -> Bool {
+// had also left alone any one other thing that she has shut, and that isn't excused.
+spec fn lists_what_was_needless(
+  job: Job,
+  still_to_do: [Move],
+  excused: [Label],
+  labels: [Label],
+) -> Bool {
   any start: Water {
-    is_start_of(job, start) and can_spare_just(start, job.moves + still_to_do, job.water, labels)
+    is_start_of(job, start)
+      and can_spare_just(start, job.moves + still_to_do, job.water, excused, labels)
   }
 }
 
-spec fn can_spare_just(start: Water, moves: [Move], now: Water, labels: [Label]) -> Bool {
+spec fn can_spare_just(
+  start: Water,
+  moves: [Move],
+  now: Water,
+  excused: [Label],
+  labels: [Label],
+) -> Bool {
   plan.makes_safe(start, plan.leaving_alone(labels, moves)) and every label in start.open {
     now.open.has(label)
+      or excused.has(label)
       or labels.has(label)
       or not plan.makes_safe(start, plan.leaving_alone(labels + [label], moves))
   }
@@ -214,24 +234,35 @@ fn reasons_for(water: Water, still_to_do: [Move], hazards: [Hazard]) -> List<Rea
   reasons
 }
 
-fn needlessly_shut(start: Water, job: Job, textbook: [Move], still_to_do: [Move]) -> List<Label> {
+fn needlessly_shut(
+  start: Water,
+  job: Job,
+  textbook: [Move],
+  still_to_do: [Move],
+  excused: [Label],
+) -> List<Label> {
   proved require is_start_of(job, start) and start.leads_to(job.moves, job.water)
   proved require plan.makes_safe(job.water, still_to_do)
 
   claim every label in result { start.open.has(label) and not job.water.open.has(label) }
-  claim lists_what_was_needless(job, still_to_do, result)
+  claim every label in result { not excused.has(label) }
+  claim lists_what_was_needless(job, still_to_do, excused, result)
   claim if still_to_do.is_empty() and not result.is_empty() {
     plan.holds_back_no_source(job.water, result)
   }
 
   proof replays_join(start, job.moves, job.water, still_to_do)
 
+  suspects = start.open.difference(job.water.open).keys().filter(label => not excused.has(label))
+
   // Where she has shut two valves in a row, blame the one that the textbook doesn't use.
-  shut =
-    start.open.difference(job.water.open).keys().sorted_by(label => textbook.has(Move.shut(label)))
+  shut = suspects.sorted_by(label => textbook.has(Move.shut(label)))
   labels = plan.needless(start, job.moves + still_to_do, shut)
-  prove every label in start.open { job.water.open.has(label) or shut.has(label) }
-  prove can_spare_just(start, job.moves + still_to_do, job.water, labels)
+  prove every label in start.open {
+    job.water.open.has(label) or excused.has(label) or shut.has(label)
+  }
+
+  prove can_spare_just(start, job.moves + still_to_do, job.water, excused, labels)
   labels
 }
 

@@ -58,8 +58,25 @@ test "a far valve that does the job isn't needless, but the machine that it star
 
 test "a valve that only kept the drain from being fed was needed" {
   network = Network { ..two_source_line(), hose: 2 }
+  expect review_of("-V2 -P1 +D2 -D2", "V2", network).needlessly_shut.is_empty()
+  expect review_of("-V2 -P1 +D1", "V2", network).needlessly_shut == ["P1"]
+}
+
+test "a valve that backs up a one-way valve out of the hose's pipe is never needless" {
+  var network = Network { ..two_source_line(), hose: 2 }
   expect review_of("-V2 -V3 +D2 -D2", "V2", network).needlessly_shut.is_empty()
-  expect review_of("-V2 -V3 +D1", "V2", network).needlessly_shut == ["V3"]
+  expect review_of("-V2 -V3 +D1", "V2", network).grade() == :faultless
+
+  network.machines.push(Outlet { label: "E3", pipe: 3 })
+  review = review_of("-V2 -V3 +D1", "V2", network)
+  expect review.needlessly_shut.is_empty() and review.needlessly_dry == ["E3"]
+}
+
+test "a one-way valve that leads into the hose's pipe, or round to it again, excuses nothing" {
+  var network = two_source_line()
+  network.links.push(Link { label: "C9", from: 3, to: 3, is_one_way: true })
+  expect review_of("-V1 -V2 -P1 -V3 +D2", "", network).needlessly_shut == ["V1", "P1"]
+  expect excuses.of(network).is_empty()
 }
 
 test "a dangerous job is told what's left to do, and what was needless even so" {
@@ -148,6 +165,7 @@ test "the job is safe without all that's called needless, and needs the rest" (t
 
   for label in network.usual_lineup {
     if job.water.open.has(label) or review.needlessly_shut.has(label) { continue }
+    if excuses.of(network).has(label) { continue }
     expect not job_after(network, kept.filter(move => move.label != label)).water.is_hose_safe()
   }
 }

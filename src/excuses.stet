@@ -1,0 +1,31 @@
+// The valves that she's never blamed for shutting, whether or not the job needed them.
+import ./network { Label, Link, Network }
+
+pub fn of(network: Network) -> List<Label> {
+  claim every label: Label { result.has(label) == is_backup(network, label) }
+
+  backups(network)
+}
+
+// Whether this is a hand valve on a pipe that a one-way valve leads into from the hose's own.
+pub spec fn is_backup(network: Network, label: Label) -> Bool {
+  any valve in network.links {
+    valve.label == label and not valve.is_one_way and any exit in network.links {
+      exit.is_one_way
+        and exit.from == network.hose
+        and exit.to != network.hose
+        and (valve.from == exit.to or valve.to == exit.to)
+    }
+  }
+}
+
+fn backups(network: Network) -> List<Label> {
+  claim every label: Label { result.has(label) == is_backup(network, label) }
+
+  exits = network.links.filter(
+    link => link.is_one_way and link.from == network.hose and link.to != network.hose
+  )
+  valves =
+    network.links.filter(link => not link.is_one_way and exits.any(exit => link.is_on(exit.to)))
+  valves.map(valve => valve.label)
+}
