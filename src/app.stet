@@ -72,6 +72,8 @@ pub fn App.move_cursor(edit self, direction: Direction) {
 }
 
 pub fn App.walk(edit self, direction: Direction) {
+  proved require @page is :floor
+
   next = @spot.step(direction)
   if not @plant.building.can_stand(next) {
     has_pipe = @plant.actual.piping.arms_at(@spot).has(direction)
@@ -87,6 +89,7 @@ pub fn App.walk(edit self, direction: Direction) {
   @spot = next
   @notice = ""
   for room in @plant.building.rooms_at(next) { @visited.push_unique(room) }
+  if @plant.actual.piping.fittings.get(next) is some(fitting) { @job.stand_at(fitting.label) }
 }
 
 fn App.control_here(self) -> Fitting? {
@@ -109,6 +112,7 @@ pub fn App.turn(edit self) {
     return
   }
 
+  @job.stand_at(fitting.label)
   @notice = match (fitting.kind, @job.water.open.has(fitting.label)) {
     (:drain, true) if @job.water.pressurized.has(pipe) =>
       "Water gushes out and doesn't stop. Something is feeding this pipe."

@@ -36,12 +36,16 @@ pub fn show(plant: Plant) {
       1. Cut it off from every source, and tag whatever holds the water back.
       2. Open a drain. A closed-off pipe keeps its pressure until you do.
       3. Leave no drain gushing, and as much of the plant running as you can.
-      4. Go back to the hose, and declare it ready.
+      4. After your last valve or pump, prove it dead: see that its drain is dry.
+      5. Go back to the hose, and declare it ready.
       """)
     ui.text("Your drawing is out of date, so walk down the pipes.", style: Style { color: :yellow })
     ui.row(gap: 3, () => {
       ui.column(() => legend())
-      ui.column(() => key_list())
+      ui.column(gap: 2, () => {
+        ui.column(() => key_list())
+        ui.label("─┬─ joined    ─│─ only crossing")
+      })
     })
   }))
 }
@@ -51,8 +55,6 @@ fn legend() {
     (glyph, style) = picture.symbol(kind, is_open)
     entry(glyph, style, meaning)
   }
-
-  ui.label("─┬─ joined    ─│─ only crossing")
 }
 
 fn key_list() {

@@ -1,4 +1,5 @@
-// The trainee's work so far: what she has turned, and what she has tagged.
+// The trainee's work so far: what she has turned and tagged, and whether she has checked it.
+import ./evidence
 import ./network { Label, Network }
 import ./water { Move, Water, is_drained }
 
@@ -6,7 +7,11 @@ pub type Job {
   pub readonly water: Water,
   pub readonly tags: Set<Label> = Set(),
   pub readonly moves: List<Move> = [],
+  // Whether she has seen that the hose is dead, since she last turned a valve or a pump.
+  pub readonly is_proved_dead: Bool = false,
 }
+  claim if @is_proved_dead { not @water.pressurized.has(@water.network.hose) }
+
   // The record is true and complete: replaying it gives the water as it is now.
   claim any start: Water { start.is_untouched() and start.leads_to(@moves, @water) }
 
@@ -27,7 +32,7 @@ pub data Tagged {}
 
 pub fn Job.new(network: Network) -> Job {
   claim identical(result.water.network, network) and result.water.is_untouched()
-  claim result.tags.is_empty() and result.moves.is_empty()
+  claim result.tags.is_empty() and result.moves.is_empty() and not result.is_proved_dead
 
   Job { water: Water.new(network) }
 }
@@ -43,6 +48,10 @@ pub fn Job.turn(edit self, label: Label) {
     @water.follows(old @water, turning) and @moves == old @moves + [turning]
   }
 
+  claim if succeeds {
+    @is_proved_dead == (old @is_proved_dead and not @water.network.is_valve_or_pump(label))
+  }
+
   // Nothing that's tagged moves, or loses its tag.
   claim every tag in old @tags {
     @tags.has(tag) and @water.open.has(tag) == (old @water).open.has(tag)
@@ -53,6 +62,15 @@ pub fn Job.turn(edit self, label: Label) {
   move = Move { label, opens: not @water.open.has(label) }
   @water.apply(move)
   @moves.push(move)
+  if @water.network.is_valve_or_pump(label) { @is_proved_dead = false }
+}
+
+// She sees what a drain or a gauge shows whenever she stands at it.
+pub fn Job.stand_at(edit self, label: Label) {
+  claim identical(self, Job { ..old self, is_proved_dead: @is_proved_dead })
+  claim @is_proved_dead == (old @is_proved_dead or evidence.is_proof(@water, label))
+
+  if evidence.proves_hose_dead(@water, label) { @is_proved_dead = true }
 }
 
 pub fn Job.toggle_tag(edit self, label: Label) {

@@ -76,7 +76,8 @@ fn connect(piping: Piping, pipes: Map<Arm, Pipe>) -> Network {
       :pump(_) => network.sources.push(Source { label, pipe: sides[0], is_pump: true })
       :drain => network.drains.push(Outlet { label, pipe: sides[0] })
       :machine(_) => network.machines.push(Outlet { label, pipe: sides[0] })
-      :gauge | :hose => {}
+      :gauge => network.gauges.push(Outlet { label, pipe: sides[0] })
+      :hose => {}
     }
 
     if fitting.kind is :valve(true) | :pump(_) { network.usual_lineup.add(label) }

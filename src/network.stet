@@ -32,7 +32,13 @@ pub data Network {
   sources: List<Source> = [],
   drains: List<Outlet> = [],
   machines: List<Outlet> = [],
+  gauges: List<Outlet> = [],
   usual_lineup: Lineup = Set(),
+}
+
+pub fn Network.is_valve_or_pump(self, label: Label) -> Bool {
+  @links.any(link => link.label == label and not link.is_one_way)
+    or @sources.any(source => source.label == label and source.is_pump)
 }
 
 // Whether turning one valve, pump or drain leaves all the others alone.

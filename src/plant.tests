@@ -7,6 +7,7 @@ fn review_after(plant: Plant, steps: [Move]) -> Review {
   var job = Job.new(plant.actual.network)
   for move in plan.remaining(job.water, steps) {
     if job.water.open.has(move.label) != move.opens { job.turn(move.label) }
+    job.stand_at(move.label)
   }
 
   for _, fitting in plant.actual.piping.fittings {

@@ -22,19 +22,28 @@ pub fn Player.press(edit self, keys: Str) -> ignorable Text {
   @session.render((edit provider) => with ui.View = edit provider { view.show(edit app) }).text()
 }
 
+// She goes round any other drain or gauge if she can, since standing at one may be proof.
 pub fn Player.walk_to(edit self, label: Str) -> ignorable Text {
-  @press(way_to(@app, label).map(direction => ["k", "l", "j", "h"][Int(direction)]).join(""))
+  avoided = @app.plant.actual.piping.fittings.filter_map((spot, fitting) => {
+    if fitting.kind is :drain | :gauge and fitting.label != label { spot } else { none }
+  })
+
+  @press(
+    way_to(@app, label, avoided).map(direction => ["k", "l", "j", "h"][Int(direction)]).join("")
+  )
 }
 
-pub fn way_to(app: App, label: Str) -> List<Direction> {
+pub fn way_to(app: App, label: Str, avoided: [Spot] = []) -> List<Direction> {
   goal = app.plant.actual.piping.spot_of(label)
   var ways = Map<Spot, List<Direction>>(), searched = 0
   ways[app.spot] = []
   while not ways.has(goal) {
+    if searched == ways.size and not avoided.is_empty() { return way_to(app, label) }
+
     spot = ways.key_at(searched)
     for direction in Direction.all {
       next = spot.step(direction)
-      if app.plant.building.can_stand(next) and not ways.has(next) {
+      if app.plant.building.can_stand(next) and not avoided.has(next) and not ways.has(next) {
         ways[next] = ways[spot] + [direction]
       }
     }

@@ -1,5 +1,5 @@
 // Why a step has to be done: what would happen if she did all the others, and left that one out.
-import ./network { Label, Outlet, Pipe, label_order }
+import ./network { Label, Pipe, label_order }
 import ./plan
 import ./water { Move, Water, is_fed }
 
@@ -17,7 +17,7 @@ pub fn Reason.of(water: Water, steps: [Move], to_shut: Label) -> Reason? {
     return Reason { to_shut, source, drain: none }
   }
 
-  for drain in ways_out(finished) {
+  for drain in finished.ways_out() {
     source = first_source(skipped, drain.pipe) else continue
     return Reason { to_shut, source, drain: drain.label }
   }
@@ -37,7 +37,7 @@ pub spec fn Reason.holds(self, water: Water, steps: [Move]) -> Bool {
         some(label) => not is_fed(water.network, skipped.open, hose)
           and any drain in water.network.drains {
             drain.label == label
-              and is_way_out(finished, drain)
+              and finished.is_way_out(drain)
               and feeds(skipped, @source, drain.pipe)
           }
       }
@@ -52,12 +52,6 @@ spec fn feeds(water: Water, label: Label, pipe: Pipe) -> Bool {
   }
 }
 
-spec fn is_way_out(water: Water, drain: Outlet) -> Bool {
-  water.open.has(drain.label)
-    and not is_fed(water.network, water.open, drain.pipe)
-    and water.network.has_route(water.open, :downstream, water.network.hose, drain.pipe)
-}
-
 fn first_source(water: Water, pipe: Pipe) -> Label? {
   claim if result is some(label) { feeds(water, label, pipe) }
   claim (result is none) == not is_fed(water.network, water.open, pipe)
@@ -68,16 +62,4 @@ fn first_source(water: Water, pipe: Pipe) -> Label? {
   })
 
   feeding.map(source => source.label).min_by(label => label_order(label))
-}
-
-// The drains that the hose empties through, in order of their labels.
-fn ways_out(water: Water) -> List<Outlet> {
-  claim every drain in result { water.network.drains.has(drain) and is_way_out(water, drain) }
-
-  fed = water.fed()
-  ahead = water.network.reached(water.open, :downstream, [water.network.hose])
-  working = water.network.drains.filter(
-    drain => water.open.has(drain.label) and ahead.has(drain.pipe) and not fed.has(drain.pipe)
-  )
-  working.sorted_by(drain => label_order(drain.label))
 }

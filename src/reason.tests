@@ -1,4 +1,4 @@
-import ./network { Link, Network, Source }
+import ./network { Link, Network, Outlet, Source }
 import ./samples { moves, two_source_line }
 
 // M1 0 ─V1─ 1 ─V2─ 2 ─C1►─ 3 ─V3─ 4 P1

@@ -33,17 +33,19 @@ pub fn sections(plant: Plant, water: Water, review: Review) -> List<Section> {
   routes = review.hazards.map(hazard => explain(plant, water, hazard))
   remarks: List<Section> = [
     listing(plant, "Shut off unnecessarily", review.needlessly_shut),
-    Section {
-      heading: "If you put any of that back",
-      lines: if review.warns_of_pressure {
-        ["Trapped pressure could get into the hose, so drain it again afterward."]
-      } else {
-        []
-      },
-    },
+    advice(
+      review.warns_of_pressure,
+      "If you put any of that back",
+      "Trapped pressure could get into the hose, so drain it again afterward.",
+    ),
     listing(plant, "Left without water unnecessarily", review.needlessly_dry),
     listing(plant, "Not tagged, though turning it would pressurize the hose", review.untagged),
     listing(plant, "Left gushing", review.left_gushing),
+    advice(
+      review.lacks_proof,
+      "Not proved dead",
+      "After your last valve or pump, check that an open drain for the hose is dry.",
+    ),
     Section {
       heading: "To make it safe",
       lines: review.still_to_do.map(move => instruction(plant, move, review.reasons)),
@@ -56,6 +58,10 @@ pub fn sections(plant: Plant, water: Water, review: Review) -> List<Section> {
 
 fn listing(plant: Plant, heading: Str, labels: [Label]) -> Section {
   Section { heading, lines: labels.map(label => capitalized(locate(plant, label))) }
+}
+
+fn advice(applies: Bool, heading: Str, line: Str) -> Section {
+  Section { heading, lines: if applies { [copy line] } else { [] } }
 }
 
 // There's a line for each pipe on the route, which says what lies behind it.

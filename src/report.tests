@@ -7,12 +7,18 @@ fn report_after(
   turned: Str,
   number: u32 = 0,
   tagged: Str = "",
+  seen: Str = "",
   level: Level = :apprentice,
 ) -> Text {
   plant = Plant.generate(level, number)
   var job = Job.new(plant.actual.network)
-  for label in turned.words() { job.turn(label) }
+  for label in turned.words() {
+    job.turn(label)
+    job.stand_at(label)
+  }
+
   for label in tagged.words() { job.toggle_tag(label) }
+  for label in seen.words() { job.stand_at(label) }
   all = sections(plant, job.water, Review.of(job, plant.textbook))
   all[..all.size - 1].map(section => "{section.heading}:\n{section.lines.join("\n")}").join("\n")
 }
@@ -94,6 +100,15 @@ test "a drain that's left gushing is listed after the missing tags" {
     """
 }
 
+test "a missing proof is listed after the gushing drains" {
+  expect report_after("D1 D2 V4 V8", tagged: "V4 V8") == """
+    Left gushing:
+    Drain D2 in the meter room
+    Not proved dead:
+    After your last valve or pump, check that an open drain for the hose is dry.
+    """
+}
+
 test "a drain that gushed at first and is now dry isn't listed" {
   expect report_after("D2 P1 V1 D1", tagged: "P1 V1") == """
     Left without water unnecessarily:
@@ -116,7 +131,7 @@ test "a valve that's shut only to stop a drain gushing is unnecessary" {
 }
 
 test "a pump that the job needed for a while isn't listed, though she could have restarted it" {
-  expect report_after("P1 V1 D1 D1 V4 V8 V1", tagged: "V4 V8") == ""
+  expect report_after("P1 V1 D1 D1 V4 V8 V1", tagged: "V4 V8", seen: "G2") == ""
 }
 
 fn steps_after(turned: Str, number: u32 = 0, level: Level = :apprentice) -> Text {

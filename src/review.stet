@@ -25,6 +25,8 @@ pub data Review {
   untagged: List<Label>,
   // Open drains that a source is feeding, once the hose is safe.
   left_gushing: List<Label>,
+  // Whether the hose is safe, but she hasn't proved it since her last valve or pump.
+  lacks_proof: Bool,
 }
 
 pub type Grade = dangerous | untidy | faultless
@@ -106,6 +108,11 @@ pub fn Review.of(job: Job, textbook: [Move]) -> Review {
     }
   }
 
+  // If she has proved the hose dead it's safe, and a safe job without that has a fault.
+  claim if job.is_proved_dead { result.grade() is not :dangerous }
+  claim result.lacks_proof == (result.hazards.is_empty() and not job.is_proved_dead)
+  claim if result.grade() is :faultless { job.is_proved_dead }
+
   // After a faultless job, nobody can pressurize the hose by turning one thing that has no tag.
   claim every move: Move, later: Water {
     if result.grade() is :faultless
@@ -147,6 +154,7 @@ pub fn Review.of(job: Job, textbook: [Move]) -> Review {
     needlessly_dry: job.water.dry_machines().filter(machine => not unavoidable.has(machine)),
     untagged: untagged(job),
     left_gushing: if job.water.is_hose_safe() { job.water.gushing_drains() } else { [] },
+    lacks_proof: job.water.is_hose_safe() and not job.is_proved_dead,
   }
 }
 
@@ -197,6 +205,7 @@ pub fn Review.grade(self) -> Grade {
     and @needlessly_dry.is_empty()
     and @untagged.is_empty()
     and @left_gushing.is_empty()
+    and not @lacks_proof
   if is_tidy { :faultless } else { :untidy }
 }
 

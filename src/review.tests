@@ -1,12 +1,14 @@
 import ./network { Link, Network, Outlet }
 import ./samples { Tangle, moves, two_source_line }
 
+// She ends by looking at each drain.
 fn job_after(network: Network, steps: [Move]) -> Job {
   var job = Job.new(network)
   for move in steps {
     if job.water.open.has(move.label) != move.opens { job.turn(move.label) }
   }
 
+  for drain in network.drains { job.stand_at(drain.label) }
   job
 }
 
@@ -27,6 +29,12 @@ test "a valve that was shut to try it and then opened again isn't held against h
 test "a missing tag is a fault, but the hose is safe" {
   review = review_of("-V2 -V3 +D2", "V3")
   expect review.grade() == :untidy and review.untagged == ["V2"]
+}
+
+test "a safe job that she hasn't proved has a fault, and a failed one isn't told so" {
+  review = review_of("-V2 -V3 +D2 -D2", "V2 V3")
+  expect review.grade() == :untidy and review.lacks_proof
+  expect not review_of("-V2 +D2").lacks_proof
 }
 
 test "a valve that was already shut needs a tag too" {
@@ -152,6 +160,9 @@ test "doing just what the reviews say, from the start, is faultless" (tangle: Ta
   textbook = plan.find(network) else return
   var job = job_after(network, Review.of(Job.new(network), textbook).still_to_do)
   for label in Review.of(job, textbook).untagged { job.toggle_tag(label) }
+
+  // A hose that no source ever reached gets no steps, so no drain is open.
+  if job.moves.is_empty() { job.stand_at("G{network.hose}") }
   expect Review.of(job, textbook).grade() == :faultless
 }
 

@@ -3,7 +3,8 @@ import ./network { Link, Network, Outlet, Source }
 import ./water { Move }
 
 // M1 0 ─V1─ 1 ─V2─ 2 ─C1►─ 3 ─V3─ 4 P1
-//           E1     D1   hose, D2  E2
+//           E1   D1, G1  hose,    E2
+//                       D2, G2
 pub fn two_source_line() -> Network {
   Network {
     hose: 3,
@@ -16,6 +17,7 @@ pub fn two_source_line() -> Network {
     sources: [Source { label: "M1", pipe: 0 }, Source { label: "P1", pipe: 4, is_pump: true }],
     drains: [Outlet { label: "D1", pipe: 2 }, Outlet { label: "D2", pipe: 3 }],
     machines: [Outlet { label: "E1", pipe: 1 }, Outlet { label: "E2", pipe: 4 }],
+    gauges: [Outlet { label: "G1", pipe: 2 }, Outlet { label: "G2", pipe: 3 }],
     usual_lineup: Set.of(["V1", "V2", "V3", "P1"]),
   }
 }
@@ -50,6 +52,7 @@ pub fn Tangle.network(self) -> Network {
     sources: [Source { label: "M1", pipe: 0 }, Source { label: "P1", pipe: @pump, is_pump: true }],
     drains: [Outlet { label: "D0", pipe: @drains[0] }, Outlet { label: "D1", pipe: @drains[1] }],
     machines: List.filled_by(pipe_count, pipe => Outlet { label: "E{pipe}", pipe }),
+    gauges: List.filled_by(pipe_count, pipe => Outlet { label: "G{pipe}", pipe }),
     usual_lineup: Set.of(
       links.filter(link => not link.is_one_way).map(link => link.label) + ["P1"]
     ),

@@ -117,6 +117,7 @@ test "she can go back and mend a dangerous job, but it's remembered" {
   expect player.work("H1", "\r\r").contains("valve V8 in the valve pit (not drawn)")
   player.press("\x1b")
   player.work("V8", " t")
+  player.walk_to("D1")
   screen = player.work("H1", "\r\r")
   expect screen.contains(report.headline(:faultless)) and screen.contains("1 dangerous call")
 }
@@ -186,6 +187,43 @@ test "a drain left gushing is a fault until she shuts it, but isn't a dangerous 
   player.work("D2", " ")
   mended = player.work("H1", "\r\r")
   expect mended.contains(report.headline(:faultless)) and not mended.contains("dangerous call")
+}
+
+test "turning a valve undoes her proof, and the hose's gauge can give her another" {
+  var player = Player.new(0)
+  player.work("V4 V8", " t")
+  player.work("D1 D1 V6 V6", " ")
+  expect unwrapped(player.work("H1", "\r\r")).contains(only_unproved)
+
+  player.press("\x1b")
+  expect player.walk_to("G2").contains("reads 0.0 bar")
+  mended = player.work("H1", "\r\r")
+  expect mended.contains(report.headline(:faultless)) and not mended.contains("dangerous call")
+}
+
+const only_unproved = "SAFE. The hose comes off dry, but there are faults in the work. Not proved dead After your last valve or pump, check that an open drain for the hose is dry. What the drawing didn't show"
+
+test "passing a dry drain is proof, and nothing tells her so" {
+  var player = Player.new(0)
+  player.work("D1 V4 V8", " t")
+  expect not player.app.job.is_proved_dead
+  first_sight = player.walk_to("D1")
+  expect player.app.job.is_proved_dead and player.app.notice == ""
+  player.walk_to("V8")
+  expect player.walk_to("D1") == first_sight
+  expect player.work("H1", "\r").contains(report.headline(:faultless))
+}
+
+test "pointing at a dry drain on the verdict's map isn't proof" {
+  var player = Player.new(0)
+  player.work("D1 V4 V8", " t")
+  player.work("H1", "\r")
+  (hose, drain) = (player.app.spot, player.app.plant.actual.piping.spot_of("D1"))
+  across = (if drain.x < hose.x { "h" } else { "l" }).repeat((drain.x - hose.x).abs())
+  down = (if drain.y < hose.y { "k" } else { "j" }).repeat((drain.y - hose.y).abs())
+  expect player.press(across + down).contains("is open and dry")
+  player.press("\x1b")
+  expect unwrapped(player.press("\r\r")).contains(only_unproved)
 }
 
 test "the verdict shows the routes on a map of the whole plant" {
@@ -265,7 +303,8 @@ test "the work order fits on a screen of 80 by 24" {
   var player = Player.new(0)
   order = player.press("?")
   expect order.contains("has to come off") and order.contains("only crossing")
-  expect order.contains("Leave no drain gushing")
+  expect order.contains("Leave no drain gushing") and order.contains("prove it dead")
+  expect order.contains("machine that needs water") and order.contains("read this page again")
   expect not order.contains("…") and not player.press(" ").contains("…")
 }
 

@@ -2,7 +2,8 @@
 part lemmas/water
 
 import ./network {
-  Label, Lineup, Network, Pipe, label_order, route_extends, routes_carry_over, routes_stay_in,
+  Label, Lineup, Network, Outlet, Pipe, label_order, route_extends, routes_carry_over,
+  routes_stay_in,
 }
 
 // Opens or shuts a valve or a drain, or starts or stops a pump.
@@ -73,6 +74,14 @@ pub spec fn Water.is_gushing(self, label: Label) -> Bool {
   @open.has(label) and any drain in @network.drains {
     drain.label == label and is_fed(@network, @open, drain.pipe)
   }
+}
+
+// Whether the hose can empty through this drain.
+pub spec fn Water.is_way_out(self, drain: Outlet) -> Bool {
+  @network.drains.has(drain)
+    and @open.has(drain.label)
+    and not is_fed(@network, @open, drain.pipe)
+    and @network.has_route(@open, :downstream, @network.hose, drain.pipe)
 }
 
 // Whether this is what one move makes of `earlier`.
@@ -179,6 +188,18 @@ pub fn Water.gushing_drains(self) -> List<Label> {
   fed = @fed()
   gushing = @network.drains.filter(drain => @open.has(drain.label) and fed.has(drain.pipe))
   gushing.map(drain => drain.label).sorted_by(label => label_order(label))
+}
+
+// The drains that the hose can empty through now, in order of their labels.
+pub fn Water.ways_out(self) -> List<Outlet> {
+  claim every drain: Outlet { result.has(drain) == @is_way_out(drain) }
+
+  fed = @fed()
+  ahead = @network.reached(@open, :downstream, [@network.hose])
+  working = @network.drains.filter(
+    drain => @open.has(drain.label) and ahead.has(drain.pipe) and not fed.has(drain.pipe)
+  )
+  working.sorted_by(drain => label_order(drain.label))
 }
 
 pub fn Water.is_hose_safe(self) -> Bool {
