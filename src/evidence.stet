@@ -23,7 +23,7 @@ pub spec fn is_proof(water: Water, label: Label) -> Bool {
 
 pub fn proves_hose_dead(water: Water, label: Label) -> Bool {
   claim result == is_proof(water, label)
-  claim if result { not water.pressurized.has(water.network.hose) }
+  claim if result { not water.is_hose_live() }
 
   hose = water.network.hose
   ways_out = water.ways_out()

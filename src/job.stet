@@ -10,7 +10,7 @@ pub type Job {
   // Whether she has seen that the hose is dead, since she last turned a valve or a pump.
   pub readonly is_proved_dead: Bool = false,
 }
-  claim if @is_proved_dead { not @water.pressurized.has(@water.network.hose) }
+  claim if @is_proved_dead { not @water.is_hose_live() }
 
   // The record is true and complete: replaying it gives the water as it is now.
   claim any start: Water { start.is_untouched() and start.leads_to(@moves, @water) }

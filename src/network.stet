@@ -34,7 +34,12 @@ pub data Network {
   machines: List<Outlet> = [],
   gauges: List<Outlet> = [],
   usual_lineup: Lineup = Set(),
+  // One of the links, which passes a trickle wherever a sound valve would stop water.
+  worn: Link? = none,
 }
+
+// The same plant with no worn valve. Where water can go in this, it's more than a trickle.
+pub fn Network.sound(self) -> Network { Network { ..self, worn: none } }
 
 pub fn Network.is_valve_or_pump(self, label: Label) -> Bool {
   @links.any(link => link.label == label and not link.is_one_way)
@@ -54,14 +59,17 @@ pub type Way = downstream | upstream
 // For each pipe that a search has reached, the pipes that it went through to get there.
 pub type Routes = Map<Pipe, List<Pipe>>
 
-// Whether water can pass straight from one pipe into the other.
+// Whether water can pass straight from one pipe into the other, if only as a trickle.
 pub spec fn Network.flows(self, open: Lineup, from: Pipe, to: Pipe) -> Bool {
   any link in @links {
-    if link.is_one_way {
-      link.from == from and link.to == to
+    is_forward = link.from == from and link.to == to
+    is_backward = link.from == to and link.to == from
+    if @worn == link {
+      is_forward or is_backward
+    } else if link.is_one_way {
+      is_forward
     } else {
-      open.has(link.label)
-        and ((link.from == from and link.to == to) or (link.from == to and link.to == from))
+      open.has(link.label) and (is_forward or is_backward)
     }
   }
 }
@@ -94,10 +102,13 @@ pub spec fn Network.leads(
 }
 
 // Returns the pipe on this valve's far side, if it lets a search pass from `pipe`.
-pub fn Link.beyond(self, open: Lineup, way: Way, pipe: Pipe) -> Pipe? {
-  (near, far) = if way is :downstream { (@from, @to) } else { (@to, @from) }
-  if pipe == near and (@is_one_way or open.has(@label)) { return far }
-  if pipe == far and not @is_one_way and open.has(@label) { return near }
+pub fn Network.beyond(self, link: Link, open: Lineup, way: Way, pipe: Pipe) -> Pipe? {
+  (near, far) = if way is :downstream { (link.from, link.to) } else { (link.to, link.from) }
+  if pipe == near and (link.is_one_way or open.has(link.label) or @worn == link) { return far }
+  if pipe == far and ((not link.is_one_way and open.has(link.label)) or @worn == link) {
+    return near
+  }
+
   none
 }
 
@@ -125,13 +136,13 @@ pub fn Network.routes(self, open: Lineup, way: Way, starts: [Pipe]) -> Routes {
 
   var searched = 0
   while searched < found.size {
-    invariant every i in 0..searched { covers(found, @links, open, way, found.key_at(i)) }
+    invariant every i in 0..searched { covers(found, self, open, way, found.key_at(i)) }
 
     pipe = found.key_at(searched)
     for link in @links {
       invariant searched < found.size and found.key_at(searched) == pipe
 
-      if link.beyond(open, way, pipe) is some(next) and not found.has(next) {
+      if @beyond(link, open, way, pipe) is some(next) and not found.has(next) {
         found[next] = found[pipe] + [next]
       }
     }
@@ -158,9 +169,9 @@ pub fn Network.reached(self, open: Lineup, way: Way, starts: [Pipe]) -> Set<Pipe
   Set.of(@routes(open, way, starts).keys())
 }
 
-// Whether `found` has every pipe that these valves let a search reach from `pipe`.
-spec fn covers(found: Routes, links: [Link], open: Lineup, way: Way, pipe: Pipe) -> Bool {
-  every link in links {
-    if link.beyond(open, way, pipe) is some(next) { found.has(next) }
+// Whether `found` has every pipe that the valves let a search reach from `pipe`.
+spec fn covers(found: Routes, network: Network, open: Lineup, way: Way, pipe: Pipe) -> Bool {
+  every link in network.links {
+    if network.beyond(link, open, way, pipe) is some(next) { found.has(next) }
   }
 }

@@ -28,6 +28,16 @@ test "a one-way valve passes water only forward" {
   expect routes_in_triangle([], :upstream, 1) == [[1]]
 }
 
+test "a worn valve passes water both ways, whichever kind it is" {
+  hand = Network { ..triangle(), worn: triangle().links[0] }
+  expect hand.routes(Set(), :downstream, [1]).values() == [[1], [1, 0], [1, 2]]
+  expect hand.routes(Set(), :upstream, [1]).values() == [[1], [1, 0]]
+
+  one_way = Network { ..triangle(), worn: triangle().links[1] }
+  expect one_way.routes(Set(), :downstream, [2]).values() == [[2], [2, 1]]
+  expect one_way.sound().routes(Set(), :downstream, [2]).values() == [[2]]
+}
+
 test "the shorter way round a loop is found" {
   expect routes_in_triangle(["V1", "V2"], :downstream, 0) == [[0], [0, 1], [0, 2]]
 }

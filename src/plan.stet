@@ -1,4 +1,5 @@
-// The textbook way to make a hose safe: shut the nearest valves all round it, and open a drain.
+// The textbook way to make a hose safe: shut the nearest sound valves all round it, and open a
+// drain.
 part lemmas/plan
 
 import ./network {
@@ -7,10 +8,10 @@ import ./network {
 }
 import ./water { Move, Water, adds_no_pressure, is_fed, replays_join }
 
-// Whether these moves leave the hose with no pressure.
+// Whether these moves leave the hose with no pressure, and out of every source's reach.
 pub spec fn makes_safe(start: Water, moves: [Move]) -> Bool {
   every end: Water {
-    if start.leads_to(moves, end) { not end.pressurized.has(start.network.hose) }
+    if start.leads_to(moves, end) { not end.is_hose_live() }
   }
 }
 
@@ -78,7 +79,8 @@ pub fn find(network: Network) -> List<Move>? {
   none
 }
 
-// Nothing can stop a one-way valve, so whatever feeds these pipes through one is cut off with them.
+// Nothing can stop a one-way valve or a worn one, so whatever feeds these pipes through one is cut
+// off with them.
 fn cut_off(network: Network, pipes: [Pipe]) -> List<Move>? {
   claim if result is some(moves) { cuts_off(network, moves, pipes) }
 
@@ -115,7 +117,7 @@ pub fn remaining(water: Water, plan: [Move]) -> List<Move> {
   proved require makes_safe(water, plan)
 
   claim makes_safe(water, result)
-  claim result.is_empty() == not water.pressurized.has(water.network.hose)
+  claim result.is_empty() == not water.is_hose_live()
   claim every move in result { plan.has(move) }
 
   if water.is_hose_safe() { return [] }
@@ -129,7 +131,7 @@ pub fn finish(water: Water, plan: [Move]) -> List<Move> {
   proved require always_works(water.network, plan)
 
   claim makes_safe(water, result)
-  claim result.is_empty() == not water.pressurized.has(water.network.hose)
+  claim result.is_empty() == not water.is_hose_live()
   claim result.is_empty() or leaves_none_gushing(water, result)
 
   if water.is_hose_safe() { return [] }
@@ -218,7 +220,7 @@ pub fn is_safe_to_reopen(water: Water, steps: [Move], labels: [Label]) -> Bool {
 }
 
 fn stays_safe(water: Water, labels: [Label]) -> Bool {
-  proved require not water.pressurized.has(water.network.hose)
+  proved require not water.is_hose_live()
 
   claim every moves: List<Move> {
     if result and only_opens(labels, moves) { makes_safe(water, moves) }

@@ -1,8 +1,13 @@
 import ./network { Link, Outlet }
-import ./samples { Tangle, moves, two_source_line }
+import ./samples { Tangle, moves, two_source_line, with_worn }
 
 test "the section reaches back through a one-way valve, and is drained on the hose's side" {
   expect find(two_source_line()) == moves("-V2 -V3 +D2")
+}
+
+test "the section reaches back through a worn valve too" {
+  expect find(with_worn(two_source_line(), "V2")) == moves("-V1 -V3 +D2")
+  expect find(with_worn(two_source_line(), "V3")) == moves("-P1 -V2 +D2")
 }
 
 test "a drain beyond a valve is used only if that costs no machine its water" {

@@ -6,7 +6,7 @@ import ./plan
 import ./reason { Reason }
 import ./verdict { Hazard }
 import ./water {
-  Move, Water, adds_no_pressure, dry_alike, is_fed, replays_join, replays_start_alike,
+  Move, Water, adds_no_pressure, dry_alike, is_fed, is_supplied, replays_join, replays_start_alike,
 }
 
 pub data Review {
@@ -21,9 +21,9 @@ pub data Review {
   warns_of_pressure: Bool,
   // Machines that have lost their water, and that the textbook plan keeps supplied.
   needlessly_dry: List<Label>,
-  // Valves and pumps with no tag, any one of which would put pressure on the hose again.
+  // Valves and pumps with no tag, any one of which would make the hose live again.
   untagged: List<Label>,
-  // Open drains that a source is feeding, once the hose is safe.
+  // Open drains that a source supplies, once the hose is safe.
   left_gushing: List<Label>,
   // Whether the hose is safe, but she hasn't proved it since her last valve or pump.
   lacks_proof: Bool,
@@ -36,15 +36,15 @@ pub fn Review.of(job: Job, textbook: [Move]) -> Review {
 
   claim every hazard in result.hazards { verdict.explains(job.water, hazard) }
   claim verdict.names_every_source(job.water, result.hazards)
-  claim result.hazards.is_empty() == not job.water.pressurized.has(job.water.network.hose)
-  claim (result.grade() is :dangerous) == job.water.pressurized.has(job.water.network.hose)
+  claim result.hazards.is_empty() == not job.water.is_hose_live()
+  claim (result.grade() is :dangerous) == job.water.is_hose_live()
   claim if is_fed(job.water.network, job.water.open, job.water.network.hose) {
     result.grade() is :dangerous
   }
 
   // What she's told to do does make the hose safe, and she's told nothing if it's safe already.
   claim plan.makes_safe(job.water, result.still_to_do)
-  claim result.still_to_do.is_empty() == not job.water.pressurized.has(job.water.network.hose)
+  claim result.still_to_do.is_empty() == not job.water.is_hose_live()
 
   // Once she has done it all, no drain is gushing.
   claim result.still_to_do.is_empty() or plan.leaves_none_gushing(job.water, result.still_to_do)
@@ -104,7 +104,7 @@ pub fn Review.of(job: Job, textbook: [Move]) -> Review {
   claim if result.grade() is :faultless {
     every drain in job.water.network.drains {
       not (job.water.open.has(drain.label)
-        and is_fed(job.water.network, job.water.open, drain.pipe))
+        and is_supplied(job.water.network, job.water.open, drain.pipe))
     }
   }
 
@@ -118,13 +118,13 @@ pub fn Review.of(job: Job, textbook: [Move]) -> Review {
     if result.grade() is :faultless
         and not job.tags.has(move.label)
         and later.follows(job.water, move) {
-      not later.pressurized.has(job.water.network.hose)
+      not later.is_hose_live()
     }
   }
 
   prove every move: Move, later: Water {
     if not move.opens and later.follows(job.water, move) {
-      every pipe in later.pressurized { job.water.pressurized.has(pipe) }
+      if later.is_hose_live() { job.water.is_hose_live() }
     }
   } by {
     adds_no_pressure(job.water, move, later)
@@ -191,11 +191,11 @@ spec fn can_spare_just(
   }
 }
 
-// Whether the hose is safe now, and opening or starting this would put pressure on it.
+// Whether the hose is safe now, and opening or starting this would let pressure or a trickle into
+// it.
 spec fn needs_tag(water: Water, label: Label) -> Bool {
-  hose = water.network.hose
-  not water.pressurized.has(hose) and any later: Water {
-    later.follows(water, Move { label, opens: true }) and later.pressurized.has(hose)
+  not water.is_hose_live() and any later: Water {
+    later.follows(water, Move { label, opens: true }) and later.is_hose_live()
   }
 }
 
@@ -212,7 +212,7 @@ pub fn Review.grade(self) -> Grade {
 // A bypass is seldom the shortest route to a source, so add one past each valve that's still to be
 // shut.
 fn all_hazards(water: Water, still_to_do: [Move]) -> List<Hazard> {
-  claim result.is_empty() == not water.pressurized.has(water.network.hose)
+  claim result.is_empty() == not water.is_hose_live()
   claim every hazard in result { verdict.explains(water, hazard) }
   claim verdict.names_every_source(water, result)
 
@@ -284,7 +284,7 @@ fn untagged(job: Job) -> List<Label> {
 
   prove every label: Label, later: Water {
     if later.follows(job.water, Move { label, opens: true }) and not job.water.is_shut_off(label) {
-      every pipe in later.pressurized { job.water.pressurized.has(pipe) }
+      if later.is_hose_live() { job.water.is_hose_live() }
     }
   } by {
     adds_no_pressure(job.water, Move { label, opens: true }, later)
@@ -302,7 +302,7 @@ fn untagged(job: Job) -> List<Label> {
 }
 
 fn would_pressurize(water: Water, label: Label) -> Bool {
-  claim if not water.pressurized.has(water.network.hose) { result == needs_tag(water, label) }
+  claim if not water.is_hose_live() { result == needs_tag(water, label) }
 
   not water.after([Move.open(label)]).is_hose_safe()
 }

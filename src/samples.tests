@@ -22,6 +22,10 @@ pub fn two_source_line() -> Network {
   }
 }
 
+pub fn with_worn(network: Network, label: Str) -> Network {
+  Network { ..network, worn: network.links.first_where(link => link.label == label) }
+}
+
 // "-V1 +D1" shuts V1 and then opens D1.
 pub fn moves(text: Str) -> List<Move> {
   text.words().map(word => Move { label: word[1..], opens: word.starts_with("+") })
@@ -37,6 +41,7 @@ pub data Tangle {
   drains: [SomePipe; 2],
   pump: SomePipe,
   hose: SomePipe,
+  worn: u8?,
   choices: List<(u8, Bool)>,
 }
 
@@ -48,6 +53,7 @@ pub fn Tangle.network(self) -> Network {
 
   Network {
     hose: @hose,
+    worn: @worn.map(choice => copy links[choice % links.size]),
     links,
     sources: [Source { label: "M1", pipe: 0 }, Source { label: "P1", pipe: @pump, is_pump: true }],
     drains: [Outlet { label: "D0", pipe: @drains[0] }, Outlet { label: "D1", pipe: @drains[1] }],

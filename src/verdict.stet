@@ -18,7 +18,9 @@ pub fn Hazard.names(self, water: Water, label: Label) -> Bool {
 
 // A bypass may join the same two pipes as the valve that it goes round, so there can be several.
 pub fn passages(water: Water, pipe: Pipe, upstream: Pipe) -> List<Label> {
-  passing = water.network.links.filter(link => link.beyond(water.open, :upstream, pipe) == upstream)
+  passing = water.network.links.filter(
+    link => water.network.beyond(link, water.open, :upstream, pipe) == upstream
+  )
   passing.map(link => link.label)
 }
 
@@ -27,7 +29,7 @@ pub fn passages(water: Water, pipe: Pipe, upstream: Pipe) -> List<Label> {
 pub fn hazards(water: Water) -> List<Hazard> {
   spec network = water.network
 
-  claim result.is_empty() == not water.pressurized.has(network.hose)
+  claim result.is_empty() == not water.is_hose_live()
   claim if is_fed(network, water.open, network.hose) { not result.is_empty() }
   claim every hazard in result { explains(water, hazard) }
 

@@ -17,18 +17,29 @@ pub type Water {
   pub readonly open: Lineup,
   pub readonly pressurized: Set<Pipe>,
 }
-  // Whatever a source can reach is under pressure, even if a drain is open there.
+  // Whatever a source supplies is under pressure, even if a drain is open there.
   claim every pipe: Pipe {
-    if is_fed(@network, @open, pipe) { @pressurized.has(pipe) }
+    if is_supplied(@network, @open, pipe) { @pressurized.has(pipe) }
   }
 
-  // Pressure never stops at a valve that lets it through, whether it's fed or only trapped.
+  // What a trickle reaches has pressure too, unless it can empty through a drain.
+  claim every pipe: Pipe {
+    if is_fed(@network, @open, pipe) { @pressurized.has(pipe) or is_drained(@network, @open, pipe) }
+  }
+
+  claim every pipe in @pressurized { not is_drained(@network, @open, pipe) }
+
+  // Pressure never stops at a valve that lets it through, whether it's fed or only trapped, except
+  // where a supply dwindles to a trickle.
   claim every from in @pressurized {
     every to: Pipe {
-      if @network.flows(@open, from, to) { @pressurized.has(to) }
+      if @network.flows(@open, from, to) {
+        @pressurized.has(to) or is_supplied(@network, @open, from)
+      }
     }
   }
 
+// Whether a source reaches this pipe, if only by a trickle.
 pub spec fn is_fed(network: Network, open: Lineup, pipe: Pipe) -> Bool {
   any source in network.sources {
     (not source.is_pump or open.has(source.label))
@@ -36,25 +47,48 @@ pub spec fn is_fed(network: Network, open: Lineup, pipe: Pipe) -> Bool {
   }
 }
 
-// A drain that a source is still feeding stays at full pressure, so it relieves nothing.
+// Whether a source reaches this pipe by more than a trickle.
+pub spec fn is_supplied(network: Network, open: Lineup, pipe: Pipe) -> Bool {
+  is_fed(network.sound(), open, pipe)
+}
+
+// Whether the pipe has a route to this drain, which is open, and which no source reaches.
+pub spec fn runs_dry(network: Network, open: Lineup, pipe: Pipe, drain: Outlet) -> Bool {
+  open.has(drain.label)
+    and not is_fed(network, open, drain.pipe)
+    and network.has_route(open, :upstream, drain.pipe, pipe)
+}
+
+// A gushing drain stays at full pressure, so it relieves nothing. A trickling one does as it would
+// if the valve were sound, since the worn valve then has a source's full pressure behind it.
+pub spec fn empties_through(network: Network, open: Lineup, pipe: Pipe, drain: Outlet) -> Bool {
+  runs_dry(network, open, pipe, drain) or runs_dry(network.sound(), open, pipe, drain)
+}
+
 pub spec fn is_drained(network: Network, open: Lineup, pipe: Pipe) -> Bool {
-  any drain in network.drains {
-    open.has(drain.label)
-      and not is_fed(network, open, drain.pipe)
-      and network.has_route(open, :upstream, drain.pipe, pipe)
-  }
+  any drain in network.drains { empties_through(network, open, pipe, drain) }
 }
 
 // Whether a pipe has pressure in this lineup, if the pipes in `held` had it just before.
 pub spec fn has_pressure(network: Network, open: Lineup, held: Set<Pipe>, pipe: Pipe) -> Bool {
   is_reached = any from in held { network.has_route(open, :downstream, from, pipe) }
-  is_fed(network, open, pipe) or (is_reached and not is_drained(network, open, pipe))
+  (is_fed(network, open, pipe) or is_reached) and not is_drained(network, open, pipe)
 }
+
+// Whether this pipe has pressure, or a source reaches it. One that's at 0.0 bar may be live.
+pub spec fn Water.is_live(self, pipe: Pipe) -> Bool {
+  @pressurized.has(pipe) or is_fed(@network, @open, pipe)
+}
+
+pub spec fn Water.is_hose_live(self) -> Bool { @is_live(@network.hose) }
 
 // Whether this is the plant as it usually runs, with no pressure trapped anywhere.
 pub spec fn Water.is_untouched(self) -> Bool {
   (every label: Label { @open.has(label) == @network.usual_lineup.has(label) })
-    and every pipe: Pipe { @pressurized.has(pipe) == is_fed(@network, @open, pipe) }
+    and every pipe: Pipe {
+      @pressurized.has(pipe)
+        == (is_fed(@network, @open, pipe) and not is_drained(@network, @open, pipe))
+    }
 }
 
 // Whether this is a hand valve that's shut, or a pump that's stopped.
@@ -66,22 +100,19 @@ pub spec fn Water.is_shut_off(self, label: Label) -> Bool {
 
 pub spec fn Water.is_dry(self, label: Label) -> Bool {
   any machine in @network.machines {
-    machine.label == label and not is_fed(@network, @open, machine.pipe)
+    machine.label == label and not is_supplied(@network, @open, machine.pipe)
   }
 }
 
 pub spec fn Water.is_gushing(self, label: Label) -> Bool {
   @open.has(label) and any drain in @network.drains {
-    drain.label == label and is_fed(@network, @open, drain.pipe)
+    drain.label == label and is_supplied(@network, @open, drain.pipe)
   }
 }
 
 // Whether the hose can empty through this drain.
 pub spec fn Water.is_way_out(self, drain: Outlet) -> Bool {
-  @network.drains.has(drain)
-    and @open.has(drain.label)
-    and not is_fed(@network, @open, drain.pipe)
-    and @network.has_route(@open, :downstream, @network.hose, drain.pipe)
+  @network.drains.has(drain) and empties_through(@network, @open, @network.hose, drain)
 }
 
 // Whether this is what one move makes of `earlier`.
@@ -143,9 +174,7 @@ pub fn Water.apply(edit self, move: Move) {
   }
 
   // Draining a pipe that's cut off does release its pressure.
-  claim every pipe in @pressurized {
-    is_fed(@network, @open, pipe) or not is_drained(@network, @open, pipe)
-  }
+  claim every pipe in @pressurized { not is_drained(@network, @open, pipe) }
 
   if move.opens { @open.add(move.label) } else { @open.swap_remove(move.label) }
   @pressurized = settle(@network, @open, @pressurized)
@@ -173,20 +202,27 @@ pub fn Water.fed(self) -> Set<Pipe> {
   fed_pipes(@network, @open)
 }
 
-// The machines that no source can reach now.
+// The pipes that a source can reach now by more than a trickle.
+pub fn Water.supplied(self) -> Set<Pipe> {
+  claim every pipe: Pipe { result.has(pipe) == is_supplied(@network, @open, pipe) }
+
+  if @network.worn is none { @fed() } else { fed_pipes(@network.sound(), @open) }
+}
+
+// The machines that have lost their supply.
 pub fn Water.dry_machines(self) -> List<Label> {
   claim every label: Label { result.has(label) == @is_dry(label) }
 
-  fed = @fed()
-  @network.machines.filter(machine => not fed.has(machine.pipe)).map(machine => machine.label)
+  supplied = @supplied()
+  @network.machines.filter(machine => not supplied.has(machine.pipe)).map(machine => machine.label)
 }
 
-// The open drains that a source can reach now.
+// The open drains that a source supplies now.
 pub fn Water.gushing_drains(self) -> List<Label> {
   claim every label: Label { result.has(label) == @is_gushing(label) }
 
-  fed = @fed()
-  gushing = @network.drains.filter(drain => @open.has(drain.label) and fed.has(drain.pipe))
+  supplied = @supplied()
+  gushing = @network.drains.filter(drain => @open.has(drain.label) and supplied.has(drain.pipe))
   gushing.map(drain => drain.label).sorted_by(label => label_order(label))
 }
 
@@ -195,55 +231,41 @@ pub fn Water.ways_out(self) -> List<Outlet> {
   claim every drain: Outlet { result.has(drain) == @is_way_out(drain) }
 
   fed = @fed()
-  ahead = @network.reached(@open, :downstream, [@network.hose])
-  working = @network.drains.filter(
-    drain => @open.has(drain.label) and ahead.has(drain.pipe) and not fed.has(drain.pipe)
-  )
+  working =
+    @network.drains.filter(drain => emptied_by(@network, @open, fed, [drain]).has(@network.hose))
   working.sorted_by(drain => label_order(drain.label))
 }
 
 pub fn Water.is_hose_safe(self) -> Bool {
-  claim if result { not is_fed(@network, @open, @network.hose) }
+  claim result == not @is_hose_live()
   claim every pipe in @pressurized {
     if result {
       not @network.has_route(@open, :downstream, pipe, @network.hose)
     }
   }
 
-  proof routes_stay_in(@network, @open, :downstream, pipe => @pressurized.has(pipe))
-  not @pressurized.has(@network.hose)
+  proof routes_stay_in(@network, @open, :downstream, pipe => @is_live(pipe))
+  not @pressurized.has(@network.hose) and not @fed().has(@network.hose)
 }
 
 // Trapped pressure spreads before it drains, so a surge can lodge behind a one-way valve.
 fn settle(network: Network, open: Lineup, held: Set<Pipe>) -> Set<Pipe> {
   claim every pipe: Pipe { result.has(pipe) == has_pressure(network, open, held, pipe) }
   claim every pipe: Pipe {
-    if is_fed(network, open, pipe) { result.has(pipe) }
+    if is_supplied(network, open, pipe) { result.has(pipe) }
   }
 
   claim every from in result {
     every to: Pipe {
-      if network.flows(open, from, to) { result.has(to) }
+      if network.flows(open, from, to) { result.has(to) or is_supplied(network, open, from) }
     }
   }
 
   claim every pipe in held { result.has(pipe) or is_drained(network, open, pipe) }
-  claim every pipe in result {
-    is_fed(network, open, pipe) or not is_drained(network, open, pipe)
-  }
-
-  prove every from: Pipe, to: Pipe {
-    if network.flows(open, from, to) and has_pressure(network, open, held, from) {
-      has_pressure(network, open, held, to)
-    }
-  } by {
-    route_extends(network, open, :downstream, from, to)
-    route_extends(network, open, :upstream, to, from)
-  }
 
   fed = fed_pipes(network, open)
   spread = network.reached(open, :downstream, held.keys())
-  spread.difference(drained_pipes(network, open, fed)).union(fed)
+  spread.union(fed).difference(emptied_by(network, open, fed, network.drains))
 }
 
 fn fed_pipes(network: Network, open: Lineup) -> Set<Pipe> {
@@ -253,11 +275,28 @@ fn fed_pipes(network: Network, open: Lineup) -> Set<Pipe> {
   network.reached(open, :downstream, running.map(source => source.pipe))
 }
 
-fn drained_pipes(network: Network, open: Lineup, fed: Set<Pipe>) -> Set<Pipe> {
+// The pipes that can empty through one of these drains.
+fn emptied_by(network: Network, open: Lineup, fed: Set<Pipe>, drains: [Outlet]) -> Set<Pipe> {
   proved require every pipe: Pipe { fed.has(pipe) == is_fed(network, open, pipe) }
 
-  claim every pipe: Pipe { result.has(pipe) == is_drained(network, open, pipe) }
+  claim every pipe: Pipe {
+    result.has(pipe) == any drain in drains { empties_through(network, open, pipe, drain) }
+  }
 
-  working = network.drains.filter(drain => open.has(drain.label) and not fed.has(drain.pipe))
+  emptied = running_dry(network, open, fed, drains)
+  if network.worn is none { return emptied }
+
+  sound = network.sound()
+  emptied.union(running_dry(sound, open, fed_pipes(sound, open), drains))
+}
+
+fn running_dry(network: Network, open: Lineup, fed: Set<Pipe>, drains: [Outlet]) -> Set<Pipe> {
+  proved require every pipe: Pipe { fed.has(pipe) == is_fed(network, open, pipe) }
+
+  claim every pipe: Pipe {
+    result.has(pipe) == any drain in drains { runs_dry(network, open, pipe, drain) }
+  }
+
+  working = drains.filter(drain => open.has(drain.label) and not fed.has(drain.pipe))
   network.reached(open, :upstream, working.map(drain => drain.pipe))
 }

@@ -1,4 +1,5 @@
-import ./samples { Tangle, moves, pipe_count, two_source_line }
+import ./network { Link }
+import ./samples { Tangle, moves, pipe_count, two_source_line, with_worn }
 
 fn after(text: Str) -> Water { Water.new(two_source_line()).after(moves(text)) }
 fn pressurized_after(text: Str) -> List<Pipe> { after(text).pressurized.keys().sorted() }
@@ -47,15 +48,51 @@ test "a drain gushes while it's open and a source is feeding it" {
   expect after("+D2 +D1 -V2 -P1").gushing_drains().is_empty()
 }
 
-// The model: which pipes water can get to from each pipe, by Warshall's algorithm.
-fn reach_table(network: Network, open: Lineup) -> List<List<Bool>> {
+fn worn_after(label: Str, text: Str, network: Network = two_source_line()) -> Water {
+  Water.new(with_worn(network, label)).after(moves(text))
+}
+
+test "a trickle leaves a pipe at no pressure only while it can empty, and the hose is never safe" {
+  draining = worn_after("V2", "-V2 -V3 +D2")
+  expect draining.pressurized.keys().sorted() == [0, 1, 4]
+  expect draining.gushing_drains().is_empty() and not draining.is_hose_safe()
+  expect draining.after(moves("-D2")).pressurized.size == 5
+  expect draining.after(moves("-V1")).is_hose_safe()
+}
+
+test "a machine that only a trickle reaches has lost its supply" {
+  expect worn_after("V1", "-V1").dry_machines() == ["E1"]
+}
+
+test "trapped pressure spreads and drains through a worn valve" {
+  expect worn_after("V3", "-V2 -V3 -P1 +D2").pressurized.keys().sorted() == [0, 1]
+  expect worn_after("C1", "-V2 -V3 +D1").is_hose_safe()
+  expect worn_after("C1", "-V2 -V3 -P1 +D2 -D2 +V3").pressurized.has(2)
+}
+
+test "a pipe that's closed off while a trickle is draining stays at no pressure" {
+  expect worn_after("V1", "-V1 -V3 +D2 -V2").is_hose_safe()
+}
+
+test "nothing empties by way of a pipe that's at a source's full pressure" {
+  var network = two_source_line()
+  network.links.push(Link { label: "C2", from: 3, to: 1, is_one_way: true })
+  water = worn_after("V2", "-V2 -V3 +D1", network)
+  expect not water.pressurized.has(2) and water.pressurized.has(3)
+}
+
+// The model: which pipes water can get to from each pipe, by Warshall's algorithm. It goes through
+// the worn valve as if that were open, and never through the pipes in `avoided`.
+fn reach_table(network: Network, open: Lineup, avoided: [Pipe] = []) -> List<List<Bool>> {
   var reaches = List.filled_by(pipe_count, from => List.filled_by(pipe_count, to => from == to))
   for link in network.links {
-    if link.is_one_way {
-      reaches[link.from][link.to] = true
-    } else if open.has(link.label) {
+    if avoided.has(link.from) or avoided.has(link.to) { continue }
+
+    if network.worn == link or (not link.is_one_way and open.has(link.label)) {
       reaches[link.from][link.to] = true
       reaches[link.to][link.from] = true
+    } else if link.is_one_way {
+      reaches[link.from][link.to] = true
     }
   }
 
@@ -70,24 +107,35 @@ fn reach_table(network: Network, open: Lineup) -> List<List<Bool>> {
   reaches
 }
 
+fn reached_by_sources(network: Network, open: Lineup) -> List<Pipe> {
+  reaches = reach_table(network, open)
+  pump = network.sources[1].pipe
+  List
+    .filled_by(pipe_count, pipe => Size(pipe))
+    .filter(pipe => reaches[0][pipe] or (open.has("P1") and reaches[pump][pipe]))
+}
+
 test "every move leaves the pressure that a plain model gives" (tangle: Tangle) {
   network = tangle.network()
   var water = Water.new(network)
   for move in tangle.moves() {
     held = water.pressurized.keys()
     water.apply(move)
+    fed = reached_by_sources(network, water.open)
+    supplied = reached_by_sources(Network { ..network, worn: none }, water.open)
     reaches = reach_table(network, water.open)
-    fed = List.filled_by(pipe_count, pipe => {
-      reaches[0][pipe] or (water.open.has("P1") and reaches[tangle.pump][pipe])
-    })
+    empties = reach_table(network, water.open, avoided: supplied)
 
     for pipe in 0..pipe_count {
       escapes = network.drains.any(drain => {
-        water.open.has(drain.label) and reaches[pipe][drain.pipe] and not fed[drain.pipe]
+        water.open.has(drain.label) and empties[pipe][drain.pipe] and not supplied.has(drain.pipe)
       })
 
-      is_trapped = held.any(from => reaches[from][pipe]) and not escapes
-      expect water.pressurized.has(pipe) == (fed[pipe] or is_trapped)
+      is_filled = fed.has(pipe) or held.any(from => reaches[from][pipe])
+      expect water.pressurized.has(pipe) == (supplied.has(pipe) or (is_filled and not escapes))
+      expect water.dry_machines().has("E{pipe}") != supplied.has(pipe)
     }
+
+    expect water.is_hose_safe() != (fed.has(network.hose) or water.pressurized.has(network.hose))
   }
 }

@@ -73,9 +73,7 @@ proof fn plan_works(
   }
 
   prove every start: Water, end: Water {
-    if identical(start.network, network) and start.leads_to(moves, end) {
-      not end.pressurized.has(network.hose)
-    }
+    if identical(start.network, network) and start.leads_to(moves, end) { not end.is_hose_live() }
   } by {
     // So the route to the drain is cut off from every source, and is open all the way.
     prove every pipe in route { not is_fed(network, end.open, pipe) }
@@ -106,9 +104,9 @@ proof fn others_end_alike(start: Water, moves: [Move], labels: [Label]) {
 proof fn reopening_feeds_nothing(start: Water, moves: [Move], labels: [Label], spared: Water) {
   require start.leads_to(leaving_alone(labels, moves), spared)
 
-  claim spared.pressurized.has(start.network.hose) or can_be_reopened(start, moves, labels)
+  claim spared.is_hose_live() or can_be_reopened(start, moves, labels)
 
-  if spared.pressurized.has(start.network.hose) { return }
+  if spared.is_hose_live() { return }
   if any label in labels { not start.open.has(label) } { return }
 
   others_end_alike(start, moves, labels)
@@ -162,7 +160,7 @@ proof fn stays_empty(start: Water, moves: [Move], widest: Lineup, section: Set<P
 proof fn stays_drained(start: Water, moves: [Move], widest: Lineup, drain: Outlet) {
   spec network = start.network
 
-  require opens_within(start, moves, widest) and not start.pressurized.has(network.hose)
+  require opens_within(start, moves, widest) and not start.is_hose_live()
   require network.drains.has(drain) and start.open.has(drain.label)
   require network.has_route(start.open, :downstream, network.hose, drain.pipe)
   require not is_fed(network, widest, drain.pipe) and not is_fed(network, widest, network.hose)
@@ -171,20 +169,22 @@ proof fn stays_drained(start: Water, moves: [Move], widest: Lineup, drain: Outle
 
   routes_reverse(network, start.open, network.hose, drain.pipe)
   prove every end: Water {
-    if start.leads_to(moves, end) { not end.pressurized.has(network.hose) }
+    if start.leads_to(moves, end) { not end.is_hose_live() }
   } by {
     routes_carry_over(network, start.open, end.open)
     routes_carry_over(network, end.open, widest)
   }
 }
 
-// Shutting things puts pressure nowhere new, and starts no drain gushing.
+// Shutting things makes no pipe live, and starts no drain gushing.
 proof fn shutting_is_harmless(start: Water, moves: [Move]) {
   require every move in moves { not move.opens }
 
   claim every end: Water {
     if start.leads_to(moves, end) {
-      every pipe in end.pressurized { start.pressurized.has(pipe) }
+      every pipe: Pipe {
+        if end.is_live(pipe) { start.is_live(pipe) }
+      }
     }
   }
 
@@ -198,7 +198,9 @@ proof fn shutting_is_harmless(start: Water, moves: [Move]) {
   shutting_is_harmless(start, moves[..moves.size - 1])
   prove every earlier: Water, end: Water {
     if end.follows(earlier, last) {
-      every pipe in end.pressurized { earlier.pressurized.has(pipe) }
+      every pipe: Pipe {
+        if end.is_live(pipe) { earlier.is_live(pipe) }
+      }
     }
   } by {
     adds_no_pressure(earlier, last, end)

@@ -67,14 +67,16 @@ proof fn replays_agree(moves: [Move]) {
   }
 }
 
-// Only opening a shut hand valve, or starting a stopped pump, can put pressure anywhere new.
+// Only opening a shut hand valve, or starting a stopped pump, can make a pipe live.
 pub proof fn adds_no_pressure(earlier: Water, move: Move, end: Water) {
   require end.follows(earlier, move) and not (move.opens and earlier.is_shut_off(move.label))
 
-  claim every pipe in end.pressurized { earlier.pressurized.has(pipe) }
+  claim every pipe: Pipe {
+    if end.is_live(pipe) { earlier.is_live(pipe) }
+  }
 
   routes_carry_over(end.network, end.open, earlier.open)
-  routes_stay_in(end.network, earlier.open, :downstream, pipe => earlier.pressurized.has(pipe))
+  routes_stay_in(end.network, earlier.open, :downstream, pipe => earlier.is_live(pipe))
 }
 
 // Making two lists of moves in one go is the same as making the second from where the first ends.
