@@ -51,7 +51,7 @@ pub fn App.new(take plant: Plant) -> App {
   App { plant: Frozen.of(plant), job, spot, visited, cursor: spot }
 }
 
-pub fn App.start_again(edit self) { self = App.new(Plant.generate(@plant.level, @plant.number)) }
+pub fn App.start_again(edit self) { self = App.new(copy @plant) }
 
 // The last plant is followed by plant 0.
 pub fn App.next_plant(edit self, level: Level) {
@@ -116,6 +116,7 @@ pub fn App.turn(edit self) {
   @notice = match (fitting.kind, @job.water.open.has(fitting.label)) {
     (:drain, true) if @job.water.pressurized.has(pipe) =>
       "Water gushes out and doesn't stop. Something is feeding this pipe."
+    (:drain, true) if @job.water.fed().has(pipe) => "A trickle of water runs out, and doesn't stop."
     (:drain, true) if had_pressure => "Water spurts out, slows to a drip, and stops."
     (:drain, true) => "Nothing comes out."
     (:pump(_), true) => "The pump starts."

@@ -6,11 +6,20 @@ import ./network { Pipe }
 import ./piping { Fitting }
 import ./water { Water }
 
-pub fn spot(layout: Layout, job: Job, at: Spot) -> Text {
+const hiss = "It hisses."
+
+// A worn valve's hiss goes on a second line if there's no room for it in `columns`.
+pub fn spot(layout: Layout, job: Job, at: Spot, columns: Size = Size.largest()) -> Text {
   fitting = layout.piping.fittings.get(at) else return pipework(layout, at)
   state = condition(fitting, job.water, layout.pipes_at(at)[0])
   tag = if job.tags.has(fitting.label) { " It's tagged." } else { "" }
-  "{introduce(layout, fitting, at)}, {state}.{tag}"
+  sight = "{introduce(layout, fitting, at)}, {state}.{tag}"
+  if not job.water.network.is_worn(fitting.label) or not job.water.is_any_drain_trickling() {
+    return sight
+  }
+
+  gap = if sight.size + hiss.size < columns { " " } else { "\n" }
+  sight + gap + hiss
 }
 
 // The drawing doesn't name its pipes, since the alterations have split some and joined others.
@@ -40,17 +49,18 @@ fn introduce(layout: Layout, fitting: Fitting, at: Spot) -> Text {
 // A gauge can't tell trapped pressure from a live source, but an open drain can.
 fn condition(fitting: Fitting, water: Water, pipe: Pipe) -> Text {
   is_open = water.open.has(fitting.label)
-  is_fed = water.fed().has(pipe)
+  is_supplied = water.supplied().has(pipe)
   match fitting.kind {
     :valve(_) => if is_open { "is open" } else { "is shut" }
     :one_way(outlet) => "lets water out only to the {outlet.name}"
     :drain if not is_open => "is shut"
-    :drain => if is_fed { "is open and gushing" } else { "is open and dry" }
+    :drain if is_supplied => "is open and gushing"
+    :drain => if water.fed().has(pipe) { "is open and trickling" } else { "is open and dry" }
     :gauge => if water.pressurized.has(pipe) { "reads 6.0 bar" } else { "reads 0.0 bar" }
     :hose => "is the one to be disconnected"
     :town_main | :roof_tank => "is a source that can't be turned off"
     :pump(_) => if is_open { "is running" } else { "is stopped" }
-    :machine(_) => if is_fed { "has water" } else { "has lost its supply" }
+    :machine(_) => if is_supplied { "has water" } else { "has lost its supply" }
   }
 }
 

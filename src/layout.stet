@@ -20,6 +20,10 @@ pub fn Layout.of(take piping: Piping) -> Layout {
   Layout { piping, pipes, network }
 }
 
+pub fn Layout.with_worn(self, worn: Link?) -> Layout {
+  Layout { ..self, network: Network { ..@network, worn } }
+}
+
 // There are two at a valve or a crossing, unless a loop has made them the same pipe.
 pub fn Layout.pipes_at(self, spot: Spot) -> List<Pipe> {
   var found = List<Pipe>()

@@ -41,6 +41,8 @@ pub data Network {
 // The same plant with no worn valve. Where water can go in this, it's more than a trickle.
 pub fn Network.sound(self) -> Network { Network { ..self, worn: none } }
 
+pub fn Network.is_worn(self, label: Str) -> Bool { @worn is some(link) and link.label == label }
+
 pub fn Network.is_valve_or_pump(self, label: Label) -> Bool {
   @links.any(link => link.label == label and not link.is_one_way)
     or @sources.any(source => source.label == label and source.is_pump)

@@ -4,9 +4,12 @@ import ./alterations { Trap }
 import ./building { Building }
 import ./design
 import ./fitter { Fitter, NoRoom }
+import ./job { Job, Tagged }
 import ./layout { Layout }
+import ./network { Link, Network }
 import ./piping { Piping }
 import ./plan
+import ./review { Review }
 import ./water { Move, Water }
 
 pub table Level | rooms_across: Size | rooms_down: Size | machines: Size | ties: Size
@@ -38,6 +41,28 @@ pub fn Plant.generate(level: Level, number: u32) -> Plant {
   loop {
     return attempt(level, number, traps, random.new(rng.next())) catch NoRoom {} { continue }
   }
+}
+
+// The same plant with this valve worn and no other, or with none. Returns none if the textbook then
+// has no way to do the job without a fault.
+pub fn Plant.with_worn(self, worn: Link?) -> Plant? {
+  actual = @actual.with_worn(worn)
+  textbook = try plan.find(actual.network)
+  if is_faultless(actual.network, textbook) { Plant { ..self, actual, textbook } } else { none }
+}
+
+// Does the textbook's job as she would, with the tags that it needs, and has it judged.
+fn is_faultless(network: Network, textbook: [Move]) -> Bool {
+  proved require plan.always_works(network, textbook)
+
+  var job = Job.new(network)
+  for move in plan.remaining(copy job.water, textbook) {
+    job.turn(move.label) catch Tagged {} { panic("nothing is tagged yet") }
+    job.stand_at(move.label)
+  }
+
+  for label in Review.of(job, textbook).untagged { job.toggle_tag(label) }
+  Review.of(job, textbook).grade() is :faultless
 }
 
 fn attempt(level: Level, number: u32, traps: [Trap], take rng: Rng) -> Plant {

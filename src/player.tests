@@ -7,10 +7,20 @@ import ./view
 
 pub data Player { app: App, session: ui.Session }
 
-// She has already read the work order.
 pub fn Player.new(number: u32, level: Level = :apprentice) -> Player {
-  app = App.new(Plant.generate(level, number))
-  var player = Player { app, session: ui.Session.new((80, 24)) }
+  Player.in_plant(Plant.generate(level, number))
+}
+
+// She's in apprentice plant 0.
+pub fn Player.with_worn(label: Str) -> Player {
+  plant = Plant.generate(:apprentice, 0)
+  worn = plant.actual.network.links.first_where(link => link.label == label)
+  Player.in_plant(plant.with_worn(worn) else panic("{label} can't be worn"))
+}
+
+// She has already read the work order.
+fn Player.in_plant(take plant: Plant) -> Player {
+  var player = Player { app: App.new(plant), session: ui.Session.new((80, 24)) }
   player.press(" ")
   player
 }

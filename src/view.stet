@@ -4,7 +4,7 @@ import extra/tui { Color, Key, Style }
 import ./app { App }
 import ./briefing
 import ./describe
-import ./grid { Direction }
+import ./grid { Direction, Spot }
 import ./plant { Level }
 import ./report
 import ./review { Grade, Review }
@@ -50,7 +50,7 @@ fn floor(edit app: App) {
 
   title_bar(app, describe.capitalized(app.plant.building.name_at(app.spot)))
   ui.canvas((edit frame) => scenes.floor(app).draw(edit frame))
-  ui.label(describe.spot(app.plant.actual, app.job, app.spot), style: Style { bold: true })
+  description(app, app.spot, Style { bold: true })
   ui.label(app.notice, style: Style { color: :yellow })
 
   if pressed_direction() is some(direction) { app.walk(direction) }
@@ -60,6 +60,14 @@ fn floor(edit app: App) {
   if ui.is_pressed(:char('d'), help: "drawing") { app.go_to(:drawing) }
   if ui.is_pressed(:enter, help: "declare") { app.declare() }
   if ui.is_pressed(:char('?'), help: "help") { app.go_to(:briefing) }
+}
+
+fn description(app: App, spot: Spot, style: Style) {
+  ui.with_size(height: :fit, (columns, _) => ui.column(() => {
+    for line in describe.spot(app.plant.actual, app.job, spot, columns).split('\n') {
+      ui.label(line, style: style)
+    }
+  }))
 }
 
 fn drawing(edit app: App) {
@@ -87,7 +95,7 @@ fn verdict_map(edit app: App, review: Review) {
   if app.cursor == app.spot {
     ui.text(report.summary(review))
   } else {
-    ui.label(describe.spot(app.plant.actual, app.job, app.cursor))
+    description(app, app.cursor, Style {})
   }
 
   if pressed_direction() is some(direction) { app.move_cursor(direction) }

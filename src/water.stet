@@ -226,6 +226,12 @@ pub fn Water.gushing_drains(self) -> List<Label> {
   gushing.map(drain => drain.label).sorted_by(label => label_order(label))
 }
 
+// Whether the worn valve's trickle is running out of an open drain.
+pub fn Water.is_any_drain_trickling(self) -> Bool {
+  trickled = @fed().difference(@supplied())
+  @network.drains.any(drain => @open.has(drain.label) and trickled.has(drain.pipe))
+}
+
 // The drains that the hose can empty through now, in order of their labels.
 pub fn Water.ways_out(self) -> List<Outlet> {
   claim every drain: Outlet { result.has(drain) == @is_way_out(drain) }
