@@ -1,10 +1,21 @@
 // The valves that she's never blamed for shutting, whether or not the job needed them.
-import ./network { Label, Link, Network }
+import ./network { Label, Network }
+import ./plan
+import ./water { Move }
 
+// She couldn't have known of a worn valve, so that's one of them, and so is all that the textbook
+// would shut if it were sound.
 pub fn of(network: Network) -> List<Label> {
-  claim every label: Label { result.has(label) == is_backup(network, label) }
+  claim every label: Label {
+    is_shut_if_sound = network.worn is not none
+      and plan.find(network.sound()) is some(moves)
+      and moves.has(Move { label, opens: false })
+    result.has(label) == (is_backup(network, label) or network.is_worn(label) or is_shut_if_sound)
+  }
 
-  backups(network)
+  worn = network.worn else return backups(network)
+  if_sound = plan.find(network.sound()) else []
+  backups(network) + [worn.label] + if_sound.filter(move => not move.opens).map(move => move.label)
 }
 
 // Whether this is a hand valve on a pipe that a one-way valve leads into from the hose's own.

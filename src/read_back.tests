@@ -92,7 +92,7 @@ test "each failure's lines lead unbroken from the hose to a source or to trapped
     routes = desk.sections.filter(section => section.heading.starts_with("From the hose"))
     followed = routes.map(section => desk.follow(section))
     is_dangerous = pressurized.has(map.hose())
-    expect report.headline(review.grade())
+    expect report.headline(review.grade(), review.hose_has_pressure)
       .starts_with(if is_dangerous { "NOT SAFE." } else { "SAFE." })
     expect followed.any(route => report.summary(review).starts_with(route)) == is_dangerous
     expect Set.of(followed).size == review.hazards.size

@@ -10,10 +10,11 @@ import ./water { Move, Water }
 
 pub data Section { heading: Text, lines: List<Text> }
 
-pub table headline(grade: Grade) -> Str {
-  :dangerous => "NOT SAFE. The hose is still under pressure."
-  :untidy    => "SAFE. The hose comes off dry, but there are faults in the work."
-  :faultless => "SAFE. The hose comes off dry, and nothing was shut off unnecessarily."
+pub table headline(grade: Grade, hose_has_pressure: Bool = false) -> Str {
+  :dangerous | true  => "NOT SAFE. The hose is still under pressure."
+  :dangerous | false => "NOT SAFE. Water is still reaching the hose."
+  :untidy    | _     => "SAFE. The hose comes off dry, but there are faults in the work."
+  :faultless | _     => "SAFE. The hose comes off dry, and nothing was shut off unnecessarily."
 }
 
 // The shortest route, to go under the map.
@@ -50,10 +51,15 @@ pub fn sections(plant: Plant, water: Water, review: Review) -> List<Section> {
       heading: "To make it safe",
       lines: review.still_to_do.map(move => instruction(plant, move, review.reasons)),
     },
-    Section { heading: "What the drawing didn't show", lines: plant.corrections },
+    Section { heading: "What the drawing didn't show", lines: plant.corrections + wear(plant) },
   ]
 
   routes + remarks.filter(section => not section.lines.is_empty())
+}
+
+fn wear(plant: Plant) -> List<Text> {
+  valve = plant.actual.network.worn else return []
+  ["{capitalized(place(plant, valve.label))} is worn, and passes a trickle."]
 }
 
 fn listing(plant: Plant, heading: Str, labels: [Label]) -> Section {
@@ -91,14 +97,23 @@ fn explain(plant: Plant, water: Water, hazard: Hazard) -> Section {
 }
 
 fn passages(plant: Plant, water: Water, pipe: Pipe, upstream: Pipe) -> Text {
-  verdict.passages(water, pipe, upstream).map(label => locate(plant, label)).join(", and by ")
+  valves = verdict.passages(water, pipe, upstream).map(label => {
+    locate(plant, label) + if water.network.is_worn(label) { " (worn)" } else { "" }
+  })
+
+  valves.join(", and by ")
 }
 
 fn locate(plant: Plant, label: Str) -> Text {
   spot = plant.actual.piping.spot_of(label)
   fitting = plant.actual.piping.fittings[spot]
   remark = if plant.drawing.piping.fittings.get(spot) == fitting { "" } else { " (not drawn)" }
-  "{fitting.title()} in the {plant.building.name_at(spot)}{remark}"
+  place(plant, label) + remark
+}
+
+fn place(plant: Plant, label: Str) -> Text {
+  piping = plant.actual.piping
+  "{piping.labeled(label).title()} in the {plant.building.name_at(piping.spot_of(label))}"
 }
 
 fn instruction(plant: Plant, move: Move, reasons: [Reason]) -> Text {

@@ -11,6 +11,8 @@ import ./water {
 
 pub data Review {
   hazards: List<Hazard>,
+  // A hose that only a trickle reaches can be dangerous with no pressure.
+  hose_has_pressure: Bool,
   // What would make the hose safe from here, and leave no drain gushing.
   still_to_do: List<Move>,
   // Why it shuts the valves and pumps that none of the hazards names.
@@ -41,6 +43,8 @@ pub fn Review.of(job: Job, textbook: [Move]) -> Review {
   claim if is_fed(job.water.network, job.water.open, job.water.network.hose) {
     result.grade() is :dangerous
   }
+
+  claim result.hose_has_pressure == job.water.pressurized.has(job.water.network.hose)
 
   // What she's told to do does make the hose safe, and she's told nothing if it's safe already.
   claim plan.makes_safe(job.water, result.still_to_do)
@@ -147,6 +151,7 @@ pub fn Review.of(job: Job, textbook: [Move]) -> Review {
   hazards = all_hazards(job.water, still_to_do)
   Review {
     hazards,
+    hose_has_pressure: job.water.pressurized.has(job.water.network.hose),
     still_to_do,
     reasons: reasons_for(job.water, still_to_do, hazards),
     needlessly_shut: needless,

@@ -1,5 +1,5 @@
 import ./network { Link, Network, Outlet }
-import ./samples { Tangle, moves, two_source_line }
+import ./samples { Tangle, moves, two_source_line, with_worn }
 
 // She ends by looking at each drain.
 fn job_after(network: Network, steps: [Move]) -> Job {
@@ -91,6 +91,28 @@ test "a dangerous job is told what's left to do, and what was needless even so" 
   review = review_of("-V1 -V2")
   expect review.grade() == :dangerous
   expect review.still_to_do == moves("-V3 +D2") and review.needlessly_shut == ["V1"]
+}
+
+test "she isn't blamed for the worn valve, or for what would have done if it were sound" {
+  var network = with_worn(two_source_line(), "V3")
+  expect review_of("-V2 -V3 -P1 +D2", "V2 P1", network).grade() == :faultless
+  expect review_of("-V1 -V2 -V3 -P1 +D2", "", network).needlessly_shut == ["V1"]
+
+  network.links.push(Link { label: "V9", from: 4, to: 3 })
+  network.usual_lineup.add("V9")
+  expect review_of("-V2 -V3 -V9 -P1 +D2", "V2 P1", network).grade() == :faultless
+}
+
+test "a tag is needed on what would let only a trickle reach the hose" {
+  expect review_of("-V1 -V2 -V3 +D2", "V3", with_worn(two_source_line(), "V2")).untagged == ["V1"]
+}
+
+test "a step's reason counts a trickle as feeding the hose" {
+  review = review_of("-P1 -V2 -V3", "", with_worn(two_source_line(), "V2"))
+  expect review.still_to_do == moves("-V1 +D2")
+  water = Water.new(with_worn(two_source_line(), "V2")).after(moves("-P1 -V2 -V3"))
+  expect Reason.of(water, review.still_to_do, "V1")
+    == Reason { to_shut: "V1", source: "M1", drain: none }
 }
 
 test "a bypass has its own route, even if its source has a shorter one" {

@@ -91,7 +91,7 @@ fn verdict_map(edit app: App, review: Review) {
 
   map_title_bar(app, "The real pipes")
   ui.canvas((edit frame) => scenes.verdict(app, review).draw(edit frame))
-  headline(review.grade())
+  headline(review)
   if app.cursor == app.spot {
     ui.text(report.summary(review))
   } else {
@@ -103,18 +103,18 @@ fn verdict_map(edit app: App, review: Review) {
   keys_after_verdict(edit app)
 }
 
-fn headline(grade: Grade) {
-  ui.text(report.headline(grade), style: Style { color: grade_color(grade), bold: true })
+fn headline(review: Review) {
+  style = Style { color: grade_color(review.grade()), bold: true }
+  ui.text(report.headline(review.grade(), review.hose_has_pressure), style: style)
 }
 
 fn report_page(edit app: App, review: Review) {
   proved require app.page == :report(review)
 
   title_bar(app, "The verdict (up and down scroll)")
-  grade = review.grade()
   ui.scroll("report", () => ui.column(gap: 1, padding: (2, 1), () => {
-    headline(grade)
-    if grade is not :dangerous and app.dangerous_calls > 0 {
+    headline(review)
+    if review.grade() is not :dangerous and app.dangerous_calls > 0 {
       ui.text(
         "But you made {app.dangerous_calls.with_noun("dangerous call", "dangerous calls")} before this one."
       )
