@@ -12,15 +12,33 @@ import ./view
 data Options {
   level: Level = :apprentice,  // how large the plant is, and how wrong its drawing
   plant: u32?,                 // which plant to build, instead of a random one
+  worn: Text?,                 // which of that plant's valves is worn, such as V4, or none
 }
 
-Options is cli.Cli { level as "--level", plant as "NUMBER" }
+Options is cli.Cli {
+  level as "--level", worn as "--worn VALVE", plant as "NUMBER"
+}
 
 // A random plant gets a number that's short enough to pass on to a classmate.
 const random_plants = 100_000
 
 // How long the program has to finish after a signal such as SIGTERM.
 const time_to_stop = 5s
+
+fn choose_plant(options: Options) -> Plant {
+  label = options.worn
+    else return Plant.generate(options.level, options.plant else u32(Random.below(random_plants)))
+
+  number = options.plant else fail cli.invalid("pipes", "--worn needs a plant's number")
+  plant = Plant.generate(options.level, number)
+  valve = plant.actual.network.links.first_where(link => link.label == label)
+  if valve is none and label != "none" {
+    fail cli.invalid("pipes", "--worn has to be one of that plant's valves, or none")
+  }
+
+  plant.with_worn(valve)
+    else fail cli.invalid("pipes", "--worn leaves no textbook way to do the job without a fault")
+}
 
 // Takes over the terminal, runs the view until it ends, and then puts the terminal back.
 fn run_on_screen(edit app: App) -> ui.Ending {
@@ -39,8 +57,8 @@ fn run_on_screen(edit app: App) -> ui.Ending {
 
 fn main() -> u8 {
   options = cli.read<Options>("pipes") catch e { return cli.report(e) }
-  number = options.plant else u32(Random.below(random_plants))
-  var app = App.new(Plant.generate(options.level, number))
+  plant = choose_plant(options) catch e { return cli.report(e) }
+  var app = App.new(plant)
   ending = run_on_screen(edit app) catch e {
     return io.report(1, "pipes: can't use the terminal: {e}")
   }

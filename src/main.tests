@@ -48,3 +48,27 @@ test "a number that's out of range is refused" {
   Env.arguments = [each("-1", "4294967296")]
   expect main() == 2
 }
+
+test "the command line chooses the worn valve" {
+  run_as_written()
+  label = each("V4", "C2", "none")
+  Env.arguments = ["0", "--worn", label]
+  Stdin.after(1s, " \r\r" + "j".repeat(20))
+  Stdin.after(2s, "q")
+  expect main() == 0 and Stdout.out.contains("trickle") == (label != "none")
+  expect choose_plant(cli.read<Options>("pipes")).actual.network.is_worn(label) == (label != "none")
+}
+
+test "a worn valve that can't be had is refused in one line, without taking over the screen" {
+  run_as_written()
+  (arguments, reason) = each(
+    ("--worn V4", "needs a plant's number"),
+    ("--worn none", "needs a plant's number"),
+    ("0 --worn V99", "one of that plant's valves"),
+    ("0 --worn D1", "one of that plant's valves"),
+    ("21 --worn V3", "without a fault"),
+  )
+  Env.arguments = arguments.words().map(word => copy word)
+  expect main() == 2 and Stdout.out.is_empty()
+  expect Log.lines.size == 1 and Log.lines[0].contains(reason)
+}
