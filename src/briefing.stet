@@ -39,7 +39,10 @@ pub fn show(plant: Plant) {
       4. After your last valve or pump, prove it dead: see that its drain is dry.
       5. Go back to the hose, and declare it ready.
       """)
-    ui.text("Your drawing is out of date, so walk down the pipes.", style: Style { color: :yellow })
+    ui.text(
+      "Your drawing is out of date, so walk down the pipes. Worn valves can leak.",
+      style: Style { color: :yellow },
+    )
     ui.row(gap: 3, () => {
       ui.column(() => legend())
       ui.column(gap: 2, () => {

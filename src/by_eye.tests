@@ -62,18 +62,19 @@ test "the verdict on a plant of any number can be traced too" (level: Level, num
 fn expect_true_pressure(declaration: Declaration) {
   Declaration { app, review, map, pressurized } = declaration
   expect app.job.water.pressurized == Set.of(pressurized.map(line => declaration.pipe_of(line)))
-  expect (review.grade() is :dangerous) == pressurized.has(map.hose())
+  expect (review.grade() is :dangerous) == declaration.is_dangerous()
 
-  fed = map.fed()
-  dry = map.symbols.filter(symbol => symbol.glyph == '■' and not fed.has(symbol.line()))
+  (supplied, trickling) = (map.supplied(), map.trickling_drains())
+  dry = map.symbols.filter(symbol => symbol.glyph == '■' and not supplied.has(symbol.line()))
   expect app.job.water.dry_machines().sorted() == dry.map(machine => machine.label).sorted()
 
   for symbol in map.symbols {
     reading = match symbol.glyph {
       'Ø' => if pressurized.has(symbol.line()) { "reads 6.0 bar." } else { "reads 0.0 bar." }
       'Y' if not symbol.is_reversed => "is shut."
-      'Y' => if fed.has(symbol.line()) { "is open and gushing." } else { "is open and dry." }
-      '■' => if fed.has(symbol.line()) { "has water." } else { "has lost its supply." }
+      'Y' if trickling.has(symbol) => "is open and trickling."
+      'Y' => if supplied.has(symbol.line()) { "is open and gushing." } else { "is open and dry." }
+      '■' => if supplied.has(symbol.line()) { "has water." } else { "has lost its supply." }
       '○' => "is open."
       '●' => "is shut."
       '▲' => "to the north."
@@ -86,7 +87,8 @@ fn expect_true_pressure(declaration: Declaration) {
     }
 
     told = describe.spot(app.plant.actual, app.job, symbol.spot)
-    expect told.contains(" {symbol.label},") and told.ends_with(reading)
+    hiss = if map.worn == symbol.label and not trickling.is_empty() { " It hisses." } else { "" }
+    expect told.contains(" {symbol.label},") and told.ends_with(reading + hiss)
   }
 }
 
@@ -110,7 +112,8 @@ fn expect_true_routes(declaration: Declaration) {
   for hazard in review.hazards {
     route = hazard.route.map(pipe => declaration.line_named(pipe_name(pipe)))
     expect route[0] == map.hose() and Set.of(route).size == route.size
-    expect route.all(line => pressurized.has(line))
+    carrying = if hazard.cause is :trapped { copy pressurized } else { map.fed() }
+    expect route.all(line => carrying.has(line))
     for at in 1..route.size {
       expect not map.valves_passing(route[at], route[at - 1]).is_empty()
     }

@@ -12,11 +12,11 @@ import ./plan
 import ./review { Review }
 import ./water { Move, Water }
 
-pub table Level | rooms_across: Size | rooms_down: Size | machines: Size | ties: Size
-    | traps: Size {
-  apprentice | 3 | 2 | 2 | 0 | 1
-  mechanic   | 3 | 3 | 3 | 1 | 2
-  master     | 4 | 3 | 4 | 3 | 3
+pub table Level | rooms_across: Size | rooms_down: Size | machines: Size | ties: Size | traps: Size
+    | chance_of_wear: F64 {
+  apprentice | 3 | 2 | 2 | 0 | 1 | 0.0
+  mechanic   | 3 | 3 | 3 | 1 | 2 | 0.5
+  master     | 4 | 3 | 4 | 3 | 3 | 0.5
 }
 
 pub type Plant {
@@ -83,7 +83,27 @@ fn attempt(level: Level, number: u32, traps: [Trap], take rng: Rng) -> Plant {
   // She might pick any drain on the drawing, and one that's open never adds pressure.
   trusting = drawn_plan + drawing.network.drains.map(drain => Move.open(drain.label))
   if not is_worth_doing(Water.new(actual.network), trusting, textbook) { fail NoRoom {} }
-  Plant { level, number, building, actual, drawing, corrections, textbook }
+  sound = Plant { level, number, building, actual, drawing, corrections, textbook }
+
+  // This comes last and can't fail, so a worn valve changes nothing else about a plant.
+  if not fitter.rng.chance(level.chance_of_wear) { return sound }
+  wear_a_valve(sound, trusting, edit fitter.rng) else sound
+}
+
+// Picks a valve that the textbook relies on, and that keeps it dangerous to trust the drawing. A
+// few plants have none that can be done without.
+fn wear_a_valve(sound: Plant, trusting: [Move], edit rng: Rng) -> Plant? {
+  valves = sound.actual.network.links
+  for valve in rng.sample(valves, valves.size) {
+    start = Water.new(sound.actual.with_worn(valve).network)
+    if start.after(sound.textbook).is_hose_safe() or start.after(trusting).is_hose_safe() {
+      continue
+    }
+
+    if sound.with_worn(valve) is some(plant) { return plant }
+  }
+
+  none
 }
 
 // Trusting the drawing has to be dangerous, and shutting off the whole plant has to be wasteful.

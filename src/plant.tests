@@ -71,6 +71,43 @@ test "whichever two things she has turned, she's never blamed for doing as the r
   }
 }
 
+test "about half of the harder plants have a worn valve, which the textbook would have relied on" {
+  set_time_limit(120s)
+  level = each(Level.all)
+  var count = 0
+  for number in 0..30 {
+    plant = Plant.generate(level, u32(number))
+    if plant.actual.network.worn is none { continue }
+
+    count += 1
+    sound = plant.with_worn(none) else panic("it can't be done without its worn valve")
+    expect Water.new(plant.actual.network)
+      .after(sound.textbook)
+      .fed()
+      .has(plant.actual.network.hose)
+  }
+
+  expect if level is :apprentice { count == 0 } else { 10 <= count <= 20 }
+}
+
+test "whichever valve is worn, going by the book and then by the report is faultless" {
+  set_time_limit(120s)
+  sound =
+    Plant.generate(each(Level.all), u32(each(0..4))).with_worn(none) else panic("it can't be done")
+  for valve in sound.actual.network.links {
+    plant = sound.with_worn(valve) else continue
+    var job = Job.new(plant.actual.network)
+    for move in plan.remaining(Water.new(sound.actual.network), sound.textbook) {
+      job.turn(move.label)
+    }
+
+    for move in Review.of(job, plant.textbook).still_to_do { job.turn(move.label) }
+    for drain in plant.actual.network.drains { job.stand_at(drain.label) }
+    for label in Review.of(job, plant.textbook).untagged { job.toggle_tag(label) }
+    expect Review.of(job, plant.textbook).grade() == :faultless
+  }
+}
+
 test "a number always gives the same plant" {
   first = Plant.generate(:apprentice, 7).actual.piping
   expect Plant.generate(:apprentice, 7).actual.piping == first

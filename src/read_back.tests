@@ -56,7 +56,8 @@ fn Desk.follow(self, section: Section) -> Text {
   for at, line in section.lines {
     (name, some(padded)) = line.cut(' ') else panic("{line} says nothing")
     words = padded.trim()
-    expect @declaration.line_named(name) == here and @declaration.pressurized.has(here)
+    expect @declaration.line_named(name) == here
+    expect @declaration.pressurized.has(here) or map.fed().has(here)
     summary += " < {name}"
 
     if at == section.lines.size - 1 { return "{summary} < {@cause(section.heading, here, words)}." }
@@ -64,7 +65,12 @@ fn Desk.follow(self, section: Section) -> Text {
     (next_name, some(valves)) =
       words.trim_prefix("joins ").cut_text(" by ") else panic("{line} joins nothing")
     next = @declaration.line_named(next_name)
-    named = valves.split_text(", and by ").map(phrase => @look_up(phrase))
+    named = valves.split_text(", and by ").map(phrase => {
+      valve = @look_up(phrase.trim_suffix(" (worn)"))
+      expect phrase.ends_with(" (worn)") == (map.worn == valve.label)
+      valve
+    })
+
     expect labels_of(named) == labels_of(map.valves_passing(next, here))
     here = next
   }
@@ -91,9 +97,10 @@ test "each failure's lines lead unbroken from the hose to a source or to trapped
     Declaration { review, map, pressurized, .. } = desk.declaration
     routes = desk.sections.filter(section => section.heading.starts_with("From the hose"))
     followed = routes.map(section => desk.follow(section))
-    is_dangerous = pressurized.has(map.hose())
-    expect report.headline(review.grade(), review.hose_has_pressure)
-      .starts_with(if is_dangerous { "NOT SAFE." } else { "SAFE." })
+    is_dangerous = desk.declaration.is_dangerous()
+    headline = report.headline(review.grade(), review.hose_has_pressure)
+    expect headline.starts_with(if is_dangerous { "NOT SAFE." } else { "SAFE." })
+    expect headline.contains("under pressure") == pressurized.has(map.hose())
     expect followed.any(route => report.summary(review).starts_with(route)) == is_dangerous
     expect Set.of(followed).size == review.hazards.size
 
@@ -120,14 +127,15 @@ test "doing as the report says makes the hose safe no sooner than it must, and s
 
       // All that's left to do once the hose is safe is to shut drains that are gushing.
       shuts_drain = line.starts_with("Shut drain")
-      expect now.pressurized.has(now.map.hose()) != shuts_drain
+      expect now.is_dangerous() != shuts_drain
       if shuts_drain { expect labels_of(now.map.gushing_drains()).has(symbol.label) }
+      expect verb != "Shut" or now.map.worn != symbol.label
       expect verb == verb_to_turn(symbol.glyph, symbol.is_reversed)
       turn(edit now.app, symbol.label)
       now = declare(now.app, now.pressurized)
     }
 
-    expect not now.pressurized.has(now.map.hose())
+    expect not now.is_dangerous()
     expect steps.is_empty() or now.map.gushing_drains().is_empty()
   })
 }
@@ -181,13 +189,13 @@ test "putting back what's called unnecessary leaves the hose safe, unless the re
   set_time_limit(120s)
   for_each_report(desk => {
     var now = desk.declaration
-    if now.pressurized.has(now.map.hose()) { return }
+    if now.is_dangerous() { return }
 
     var was_pressurized = false
     for label in desk.listed("Shut off unnecessarily") {
       turn(edit now.app, label)
       now = declare(now.app, now.pressurized)
-      if now.pressurized.has(now.map.hose()) { was_pressurized = true }
+      if now.is_dangerous() { was_pressurized = true }
     }
 
     expect was_pressurized != desk.lines_under("If you put any of that back").is_empty()
@@ -215,9 +223,9 @@ test "each list of faults names what the review found, and where it is" {
 test "a safe job is told of the drains that are gushing on the map, and a failed job of none" {
   set_time_limit(120s)
   for_each_report(desk => {
-    Declaration { review, map, pressurized, .. } = desk.declaration
+    Declaration { review, map, .. } = desk.declaration
     gushing = labels_of(map.gushing_drains())
-    expect desk.listed("Left gushing") == if pressurized.has(map.hose()) { [] } else { gushing }
+    expect desk.listed("Left gushing") == if desk.declaration.is_dangerous() { [] } else { gushing }
     expect gushing.is_empty() or review.grade() != :faultless
   })
 }

@@ -2,7 +2,7 @@
 import ./job { Job }
 import ./plant { Level }
 
-// Leaves out the corrections to the drawing, which always come last.
+// Leaves out the corrections to the drawing, which always come last. No valve is worn.
 fn report_after(
   turned: Str,
   number: u32 = 0,
@@ -10,7 +10,7 @@ fn report_after(
   seen: Str = "",
   level: Level = :apprentice,
 ) -> Text {
-  plant = Plant.generate(level, number)
+  plant = Plant.generate(level, number).with_worn(none) else panic("it can't be done")
   var job = Job.new(plant.actual.network)
   for label in turned.words() {
     job.turn(label)

@@ -6,6 +6,7 @@ import ./layout { Arm, pipe_name }
 import ./network { Label, Pipe }
 import ./plant { Level, Plant }
 import ./player { way_to }
+import ./report
 import ./review { Review }
 import ./scenes
 import ./tracing { Line, Tracing }
@@ -16,6 +17,10 @@ pub data Declaration {
   // The verdict's map, and the pressure that follows from it and from the maps before it.
   map: Tracing,
   pressurized: List<Line>,
+}
+
+pub fn Declaration.is_dangerous(self) -> Bool {
+  @pressurized.has(@map.hose()) or @map.fed().has(@map.hose())
 }
 
 // The program's number for a line of the map.
@@ -70,6 +75,12 @@ pub fn declare(take app: App, held: [Line]) -> Declaration {
   for direction in way_to(app, "H1") { app.walk(direction) }
   app.declare()
   :verdict_map(review) = app.page else panic("there's no verdict")
-  map = Tracing.of(scenes.verdict(app, review))
+  sections = report.sections(app.plant, app.job.water, review)
+  map = Tracing.of(scenes.verdict(app, review), said_to_be_worn(sections[sections.size - 1].lines))
   Declaration { app, review, map, pressurized: map.pressurized(held) }
+}
+
+fn said_to_be_worn(corrections: [Text]) -> Text? {
+  valve = try corrections[corrections.size - 1].strip_suffix(" is worn, and passes a trickle.")
+  try valve.cut_text(" in the ").0.cut_last(' ').1
 }

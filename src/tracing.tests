@@ -1,5 +1,5 @@
 // Reads a picture of a plant as the trainee's eye would. It knows nothing of layouts or networks,
-// and has only the characters to go by.
+// and has only the characters to go by, and the label of any valve that the report says is worn.
 import graph
 import extra/tui { Frame }
 import ./grid { Direction, Spot }
@@ -21,10 +21,10 @@ pub data Symbol {
 
 pub fn Symbol.line(self) -> Line { @sides[0].1 }
 
-pub fn Symbol.passes(self, from: Line, to: Line) -> Bool {
+fn Symbol.passes(self, from: Line, to: Line, is_worn: Bool) -> Bool {
   @sides.any(((exit, after)) => {
     after == to
-      and lets_out(@glyph, exit)
+      and (is_worn or lets_out(@glyph, exit))
       and @sides.any(((entry, before)) => before == from and entry != exit)
   })
 }
@@ -43,16 +43,17 @@ pub type Tracing {
   cells: List<List<(Char, Bool)>>,
   pub readonly lines: List<Set<Stroke>> = [],
   pub readonly symbols: List<Symbol> = [],
+  pub readonly worn: Text?,
 }
 
-pub fn Tracing.of(scene: Scene) -> Tracing {
+pub fn Tracing.of(scene: Scene, take worn: Text? = none) -> Tracing {
   var frame = Frame.new(picture.size_of(scene.building))
   scene.draw(edit frame)
   cells = frame.runs().map(
     runs => runs.flat_map(run => run.text.char_list().map(glyph => (glyph, run.style.reverse)))
   )
 
-  var tracing = Tracing { cells }
+  var tracing = Tracing { cells, worn }
   for spot in scene.building.spots() { tracing.look_at(spot) }
   tracing
 }
@@ -137,17 +138,24 @@ pub fn Tracing.running_sources(self) -> List<Symbol> {
 }
 
 pub fn Tracing.valves_passing(self, from: Line, to: Line) -> List<Symbol> {
-  @symbols.filter(symbol => symbol.passes(from, to))
+  @symbols.filter(symbol => symbol.passes(from, to, @worn == symbol.label))
 }
 
 // For each line that water can get to from `starts`, the fewest valves that it has to pass.
-pub fn Tracing.flood(self, starts: [Line]) -> Map<Line, Int> {
+pub fn Tracing.flood(
+  self,
+  starts: [Line],
+  avoided: [Line] = [],
+  trickles: Bool = true,
+) -> Map<Line, Int> {
   var depths = Map.of(starts, line => (line, 0)), searched = 0
   while searched < depths.size {
     from = depths.key_at(searched)
     for symbol in @symbols {
+      is_worn = trickles and @worn == symbol.label
       for (_, to) in symbol.sides {
-        if symbol.passes(from, to) and not depths.has(to) { depths[to] = depths[from] + 1 }
+        if depths.has(to) or avoided.has(to) { continue }
+        if symbol.passes(from, to, is_worn) { depths[to] = depths[from] + 1 }
       }
     }
 
@@ -161,18 +169,30 @@ pub fn Tracing.fed(self) -> List<Line> {
   @flood(@running_sources().map(source => source.line())).keys()
 }
 
+// The lines that get more than a trickle.
+pub fn Tracing.supplied(self) -> List<Line> {
+  @flood(@running_sources().map(source => source.line()), trickles: false).keys()
+}
+
 pub fn Tracing.open_drains(self) -> List<Symbol> {
   @symbols.filter(symbol => symbol.glyph == 'Y' and symbol.is_reversed)
 }
 
 pub fn Tracing.gushing_drains(self) -> List<Symbol> {
-  fed = @fed()
-  @open_drains().filter(drain => fed.has(drain.line()))
+  supplied = @supplied()
+  @open_drains().filter(drain => supplied.has(drain.line()))
+}
+
+pub fn Tracing.trickling_drains(self) -> List<Symbol> {
+  (fed, supplied) = (@fed(), @supplied())
+  @open_drains().filter(drain => fed.has(drain.line()) and not supplied.has(drain.line()))
 }
 
 // The lines that have pressure now, if those in `held` had it before the last move.
 pub fn Tracing.pressurized(self, held: [Line]) -> List<Line> {
-  fed = @fed()
-  vents = @open_drains().filter(drain => not fed.has(drain.line()))
-  @flood(fed + held).keys().filter(line => not vents.any(vent => @flood([line]).has(vent.line())))
+  (supplied, drains) = (@supplied(), @open_drains())
+  @flood(supplied + held).keys().filter(line => {
+    ahead = @flood([line], avoided: supplied)
+    supplied.has(line) or not drains.any(drain => ahead.has(drain.line()))
+  })
 }

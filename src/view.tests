@@ -304,6 +304,7 @@ test "the work order fits on a screen of 80 by 24" {
   order = player.press("?")
   expect order.contains("has to come off") and order.contains("only crossing")
   expect order.contains("Leave no drain gushing") and order.contains("prove it dead")
+  expect order.contains("Worn valves can leak.") and not order.contains("┃")
   expect order.contains("machine that needs water") and order.contains("read this page again")
   expect not order.contains("…") and not player.press(" ").contains("…")
 }
