@@ -1,6 +1,6 @@
 // What she has to see to prove that the hose is dead.
-import ./network { Label, Outlet }
-import ./water { Water, is_fed }
+import ./network { Label, Outlet, sound_routes_carry_over }
+import ./water { Water, dry_runs_are_unfed, is_fed }
 
 // Whether this is an open, dry drain that the hose can empty through, or else a gauge on the hose's
 // own pipe that reads zero while the hose has no drain to empty through.
@@ -25,6 +25,8 @@ pub fn proves_hose_dead(water: Water, label: Label) -> Bool {
   claim result == is_proof(water, label)
   claim if result { not water.is_hose_live() }
 
+  proof sound_routes_carry_over(water.network, water.open)
+  proof dry_runs_are_unfed(water.network, water.open)
   hose = water.network.hose
   ways_out = water.ways_out()
   if ways_out.is_empty() {

@@ -1,7 +1,7 @@
 // The trainee's work so far: what she has turned and tagged, and whether she has checked it.
 import ./evidence
 import ./network { Label, Network }
-import ./water { Move, Water, is_drained }
+import ./water { Move, Water, adds_no_pressure, is_drained }
 
 pub type Job {
   pub readonly water: Water,
@@ -60,7 +60,14 @@ pub fn Job.turn(edit self, label: Label) {
   if @tags.has(label) { fail Tagged {} }
 
   move = Move { label, opens: not @water.open.has(label) }
+  spec earlier = @water
   @water.apply(move)
+  prove if @is_proved_dead and not @water.network.is_valve_or_pump(label) {
+    not @water.is_hose_live()
+  } by {
+    adds_no_pressure(earlier, move, @water)
+  }
+
   @moves.push(move)
   if @water.network.is_valve_or_pump(label) { @is_proved_dead = false }
 }

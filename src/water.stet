@@ -2,8 +2,8 @@
 part lemmas/water
 
 import ./network {
-  Label, Lineup, Network, Outlet, Pipe, label_order, route_extends, routes_carry_over,
-  routes_stay_in,
+  Label, Lineup, Link, Network, Outlet, Pipe, Trail, joins_its_ends, label_order, route_extends,
+  routes_carry_over, routes_stay_in, sound_routes_carry_over,
 }
 
 // Opens or shuts a valve or a drain, or starts or stops a pump.
@@ -148,6 +148,10 @@ pub spec fn Water.leads_to(self, moves: [Move], end: Water) -> Bool {
 
 // Whether the two differ only in the order of their sets.
 pub spec fn Water.is_like(self, other: Water) -> Bool {
+  claim if result { @is_hose_live() == other.is_hose_live() } by {
+    lineups_agree(@network, @open, other.open)
+  }
+
   identical(@network, other.network)
     and (every label: Label { @open.has(label) == other.open.has(label) })
     and every pipe: Pipe { @pressurized.has(pipe) == other.pressurized.has(pipe) }
@@ -236,10 +240,14 @@ pub fn Water.is_any_drain_trickling(self) -> Bool {
 pub fn Water.ways_out(self) -> List<Outlet> {
   claim every drain: Outlet { result.has(drain) == @is_way_out(drain) }
 
-  fed = @fed()
-  working =
-    @network.drains.filter(drain => emptied_by(@network, @open, fed, [drain]).has(@network.hose))
+  working = @network.drains.filter(drain => @empties_hose(drain))
   working.sorted_by(drain => label_order(drain.label))
+}
+
+fn Water.empties_hose(self, drain: Outlet) -> Bool {
+  claim result == empties_through(@network, @open, @network.hose, drain)
+
+  emptied_by(@network, @open, @fed(), [drain]).has(@network.hose)
 }
 
 pub fn Water.is_hose_safe(self) -> Bool {
@@ -250,6 +258,7 @@ pub fn Water.is_hose_safe(self) -> Bool {
     }
   }
 
+  proof live_pipes_spread(self)
   proof routes_stay_in(@network, @open, :downstream, pipe => @is_live(pipe))
   not @pressurized.has(@network.hose) and not @fed().has(@network.hose)
 }
@@ -268,6 +277,26 @@ fn settle(network: Network, open: Lineup, held: Set<Pipe>) -> Set<Pipe> {
   }
 
   claim every pipe in held { result.has(pipe) or is_drained(network, open, pipe) }
+
+  proof sound_routes_carry_over(network, open)
+  proof dry_runs_are_unfed(network, open)
+  proof dry_runs_are_unfed(network.sound(), open)
+  prove every pipe: Pipe {
+    if is_supplied(network, open, pipe) {
+      is_fed(network, open, pipe) and not is_drained(network, open, pipe)
+    }
+  }
+
+  prove every from: Pipe, to: Pipe {
+    if network.flows(open, from, to)
+        and has_pressure(network, open, held, from)
+        and not is_supplied(network, open, from) {
+      has_pressure(network, open, held, to)
+    }
+  } by {
+    route_extends(network, open, :downstream, from, to)
+    draining_reaches_back(network, open, from, to)
+  }
 
   fed = fed_pipes(network, open)
   spread = network.reached(open, :downstream, held.keys())

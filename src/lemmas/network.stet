@@ -33,6 +33,23 @@ pub proof fn routes_stay_in(network: Network, open: Lineup, way: Way, is_inside:
   claim every from: Pipe, to: Pipe {
     if is_inside(from) and network.has_route(open, way, from, to) { is_inside(to) }
   }
+
+  prove every trail: Trail, from: Pipe, to: Pipe {
+    if is_inside(from) and network.leads(open, way, trail.pipes, from, to) { is_inside(to) }
+  } by {
+    stays_in_until(trail.pipes, trail.pipes.size - 1, is_inside)
+  }
+}
+
+proof fn stays_in_until(route: [Pipe], end: Int, is_inside: fn(Pipe) -> Bool) {
+  require 0 <= end < route.size and is_inside(route[0])
+  require every i in 1..route.size {
+    if is_inside(route[i - 1]) { is_inside(route[i]) }
+  }
+
+  claim is_inside(route[end])
+
+  if end > 0 { stays_in_until(route, end - 1, is_inside) }
 }
 
 // A search against the flow finds the same routes as a search with it.
@@ -65,5 +82,16 @@ pub proof fn routes_carry_over(network: Network, open: Lineup, wider: Lineup) {
 
   claim every way: Way, from: Pipe, to: Pipe {
     if network.has_route(open, way, from, to) { network.has_route(wider, way, from, to) }
+  }
+}
+
+// Wear only adds routes.
+pub proof fn sound_routes_carry_over(network: Network, open: Lineup) {
+  claim every way: Way, from: Pipe, to: Pipe {
+    if network.sound().has_route(open, way, from, to) { network.has_route(open, way, from, to) }
+  }
+
+  prove every from: Pipe, to: Pipe {
+    if network.sound().flows(open, from, to) { network.flows(open, from, to) }
   }
 }

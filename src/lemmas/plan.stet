@@ -139,8 +139,16 @@ proof fn stays_empty(start: Water, moves: [Move], widest: Lineup, section: Set<P
 
   claim every end: Water {
     if start.leads_to(moves, end) {
-      every pipe in section { not end.pressurized.has(pipe) }
+      every pipe in section { not end.is_live(pipe) }
     }
+  }
+
+  prove every end: Water {
+    if start.leads_to(moves, end) {
+      every pipe in section { not is_fed(end.network, end.open, pipe) }
+    }
+  } by {
+    routes_carry_over(start.network, end.open, widest)
   }
 
   if moves.size == 0 { return }
@@ -149,7 +157,7 @@ proof fn stays_empty(start: Water, moves: [Move], widest: Lineup, section: Set<P
   routes_stay_in(start.network, widest, :downstream, pipe => not section.has(pipe))
   prove every end: Water {
     if start.leads_to(moves, end) {
-      every pipe in section { not end.pressurized.has(pipe) }
+      every pipe in section { not end.is_live(pipe) }
     }
   } by {
     routes_carry_over(start.network, end.open, widest)
@@ -191,7 +199,7 @@ proof fn shutting_is_harmless(start: Water, moves: [Move]) {
   claim every end: Water, label: Label {
     if start.leads_to(moves, end) and end.is_gushing(label) { start.is_gushing(label) }
   } by {
-    routes_carry_over(start.network, end.open, start.open)
+    routes_carry_over(start.network.sound(), end.open, start.open)
   }
 
   last = moves.last() else return

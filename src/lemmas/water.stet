@@ -1,14 +1,118 @@
 // Facts about replaying moves, for the proofs.
 part of water
 
+// Whatever a source reaches, it reaches the next pipe too.
+pub proof fn feed_spreads(network: Network, open: Lineup) {
+  claim every from: Pipe, to: Pipe {
+    if is_fed(network, open, from) and network.flows(open, from, to) { is_fed(network, open, to) }
+  } by {
+    route_extends(network, open, :downstream, from, to)
+  }
+}
+
+pub proof fn live_pipes_spread(water: Water) {
+  claim every from: Pipe, to: Pipe {
+    if water.is_live(from) and water.network.flows(water.open, from, to) { water.is_live(to) }
+  }
+
+  feed_spreads(water.network, water.open)
+  sound_routes_carry_over(water.network, water.open)
+}
+
+// A source that reached the pipe would reach the drain.
+pub proof fn dry_runs_are_unfed(network: Network, open: Lineup) {
+  claim every pipe: Pipe, drain: Outlet {
+    if runs_dry(network, open, pipe, drain) { not is_fed(network, open, pipe) }
+  }
+
+  feed_spreads(network, open)
+  routes_stay_in(network, open, :upstream, pipe => not is_fed(network, open, pipe))
+}
+
+// There's no trickle unless a source supplies one side of the worn valve.
+proof fn trickles_start_at(network: Network, open: Lineup, worn: Link) {
+  require network.worn == worn
+  require not is_supplied(network, open, worn.from) and not is_supplied(network, open, worn.to)
+
+  claim every pipe: Pipe {
+    if is_fed(network, open, pipe) { is_supplied(network, open, pipe) }
+  }
+
+  feed_spreads(network.sound(), open)
+  prove every from: Pipe, to: Pipe {
+    if is_supplied(network, open, from) and network.flows(open, from, to) {
+      network.sound().flows(open, from, to)
+    }
+  }
+
+  routes_stay_in(network, open, :downstream, pipe => is_supplied(network, open, pipe))
+  prove every source in network.sources {
+    if source.is_on(open) { is_supplied(network, open, source.pipe) }
+  } by {
+    joins_its_ends(network.sound(), open, :downstream, Trail { pipes: [source.pipe] })
+  }
+}
+
+// A pipe with no supply empties if the next one does.
+proof fn draining_reaches_back(network: Network, open: Lineup, from: Pipe, to: Pipe) {
+  require network.flows(open, from, to) and not is_supplied(network, open, from)
+
+  claim if is_drained(network, open, to) { is_drained(network, open, from) }
+
+  route_extends(network, open, :upstream, to, from)
+  if network.sound().flows(open, from, to) {
+    route_extends(network.sound(), open, :upstream, to, from)
+    return
+  }
+
+  if not is_drained(network, open, to) { return }
+
+  // The two are joined by the worn valve and neither has a supply, so no drain is trickling.
+  sound_routes_carry_over(network, open)
+  dry_runs_are_unfed(network, open)
+  dry_runs_are_unfed(network.sound(), open)
+  prove not is_supplied(network, open, to)
+  if network.worn is some(worn) { trickles_start_at(network, open, worn) }
+}
+
+// The order of a lineup makes no difference.
+proof fn lineups_agree(network: Network, open: Lineup, other: Lineup) {
+  spec is_same = every label: Label { open.has(label) == other.has(label) }
+
+  claim if is_same {
+    every pipe: Pipe {
+      is_fed(network, open, pipe) == is_fed(network, other, pipe)
+        and is_supplied(network, open, pipe) == is_supplied(network, other, pipe)
+        and is_drained(network, open, pipe) == is_drained(network, other, pipe)
+    }
+  }
+
+  if not is_same { return }
+
+  dry_runs_agree(network, open, other)
+  dry_runs_agree(network.sound(), open, other)
+}
+
+proof fn dry_runs_agree(network: Network, open: Lineup, other: Lineup) {
+  require every label: Label { open.has(label) == other.has(label) }
+
+  claim every pipe: Pipe { is_fed(network, open, pipe) == is_fed(network, other, pipe) }
+  claim every pipe: Pipe, drain: Outlet {
+    runs_dry(network, open, pipe, drain) == runs_dry(network, other, pipe, drain)
+  }
+
+  routes_carry_over(network, open, other)
+  routes_carry_over(network, other, open)
+  prove every pipe: Pipe { is_fed(network, open, pipe) == is_fed(network, other, pipe) }
+}
+
 proof fn starts_agree() {
   claim every start: Water, other: Water {
     if start.is_untouched() and other.is_untouched() and identical(start.network, other.network) {
       other.is_like(start)
     }
   } by {
-    routes_carry_over(start.network, start.open, other.open)
-    routes_carry_over(start.network, other.open, start.open)
+    lineups_agree(start.network, start.open, other.open)
   }
 }
 
@@ -17,8 +121,7 @@ pub proof fn dry_alike(water: Water, other: Water) {
 
   claim every label: Label { other.is_dry(label) == water.is_dry(label) }
 
-  routes_carry_over(water.network, water.open, other.open)
-  routes_carry_over(water.network, other.open, water.open)
+  lineups_agree(water.network, water.open, other.open)
 }
 
 proof fn moves_agree(
@@ -35,13 +138,7 @@ proof fn moves_agree(
 
   routes_carry_over(end.network, end.open, other_end.open)
   routes_carry_over(end.network, other_end.open, end.open)
-  prove every pipe: Pipe {
-    is_fed(end.network, end.open, pipe) == is_fed(end.network, other_end.open, pipe)
-  }
-
-  prove every pipe: Pipe {
-    is_drained(end.network, end.open, pipe) == is_drained(end.network, other_end.open, pipe)
-  }
+  lineups_agree(end.network, end.open, other_end.open)
 }
 
 // The same moves from the same state have only one outcome.
@@ -76,6 +173,7 @@ pub proof fn adds_no_pressure(earlier: Water, move: Move, end: Water) {
   }
 
   routes_carry_over(end.network, end.open, earlier.open)
+  live_pipes_spread(earlier)
   routes_stay_in(end.network, earlier.open, :downstream, pipe => earlier.is_live(pipe))
 }
 
