@@ -281,11 +281,6 @@ fn settle(network: Network, open: Lineup, held: Set<Pipe>) -> Set<Pipe> {
   proof sound_routes_carry_over(network, open)
   proof dry_runs_are_unfed(network, open)
   proof dry_runs_are_unfed(network.sound(), open)
-  prove every pipe: Pipe {
-    if is_supplied(network, open, pipe) {
-      is_fed(network, open, pipe) and not is_drained(network, open, pipe)
-    }
-  }
 
   prove every from: Pipe, to: Pipe {
     if network.flows(open, from, to)

@@ -90,8 +90,4 @@ pub proof fn sound_routes_carry_over(network: Network, open: Lineup) {
   claim every way: Way, from: Pipe, to: Pipe {
     if network.sound().has_route(open, way, from, to) { network.has_route(open, way, from, to) }
   }
-
-  prove every from: Pipe, to: Pipe {
-    if network.sound().flows(open, from, to) { network.flows(open, from, to) }
-  }
 }

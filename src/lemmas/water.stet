@@ -71,7 +71,6 @@ proof fn draining_reaches_back(network: Network, open: Lineup, from: Pipe, to: P
   sound_routes_carry_over(network, open)
   dry_runs_are_unfed(network, open)
   dry_runs_are_unfed(network.sound(), open)
-  prove not is_supplied(network, open, to)
   if network.worn is some(worn) { trickles_start_at(network, open, worn) }
 }
 
@@ -103,7 +102,6 @@ proof fn dry_runs_agree(network: Network, open: Lineup, other: Lineup) {
 
   routes_carry_over(network, open, other)
   routes_carry_over(network, other, open)
-  prove every pipe: Pipe { is_fed(network, open, pipe) == is_fed(network, other, pipe) }
 }
 
 proof fn starts_agree() {
