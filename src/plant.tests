@@ -108,6 +108,12 @@ test "whichever valve is worn, going by the book and then by the report is fault
   }
 }
 
+// In plant 96, the only drain is just past V1, and would gush unless a step shut that.
+test "a valve can't be worn if the textbook would have to drain the hose into its trickle" {
+  plant = Plant.generate(:apprentice, 96)
+  expect plant.with_worn(plant.actual.network.links.first_where(link => link.label == "V1")) is none
+}
+
 test "a number always gives the same plant" {
   first = Plant.generate(:apprentice, 7).actual.piping
   expect Plant.generate(:apprentice, 7).actual.piping == first

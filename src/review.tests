@@ -202,3 +202,10 @@ test "the job is safe without all that's called needless, and needs the rest" (t
     expect not job_after(network, kept.filter(move => move.label != label)).water.is_hose_safe()
   }
 }
+
+test "the steps never shut the worn valve" (tangle: Tangle) {
+  network = tangle.network()
+  textbook = plan.find(network) else return
+  review = Review.of(job_after(network, tangle.moves()), textbook)
+  expect review.still_to_do.all(move => move.opens or not network.is_worn(move.label))
+}
