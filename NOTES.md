@@ -1,7 +1,7 @@
 # Notes
 
 ## Open questions
-None.
+1. Should `--worn` accept a valve if the job can then be done only by draining the hose into the trickle, closing it off and reading its gauge? Today it's refused, because the textbook has no such job, and the steps often couldn't give one without shutting the worn valve. `96 --worn V1` is an example, and about 1 valve in 350 is like it.
 
 ## Rules that must always hold
 1. I'm never told that the hose is safe while water from a source can reach it, even as a trickle.
@@ -40,18 +40,22 @@ None.
 
 ### Worn valves
 - About half of the mechanic's and master's plants have one, fixed by the plant's number, and apprentice plants have none. It's a hand or one-way valve that the textbook job would rely on if it were sound. It changes no pipe, and nothing on the drawing.
-- `--worn V4` or `--worn none` chooses for that plant alone, at any level, restarts included. It's refused like any bad option if there's no plant number or no such valve, or if the job couldn't be done without a fault.
+- `--worn V4` or `--worn none` chooses for that plant alone, at any level, restarts included. It's refused like any bad option if there's no plant number or no such valve, or if the textbook then has no job without a fault. `--worn none` needs a plant number too.
 - Where a sound valve would stop water, the worn one passes a trickle. A source reaches whatever its trickle reaches, and trapped pressure spreads and drains through the worn valve too.
 - An open drain that only a trickle reaches "is open and trickling". It isn't gushing, and does release pressure. A pipe that only a trickle reaches is at 0.0 bar while it can empty through such a drain, and otherwise at 6.0.
+- Nothing empties by way of a pipe that's at a source's full pressure, even if the worn valve leads on from there to an open drain.
+- Opening a drain that then trickles says "A trickle of water runs out, and doesn't stop."
 - A machine that only a trickle reaches has lost its supply.
-- While any drain is trickling, the worn valve's description adds "It hisses." Otherwise it looks sound until the verdict.
+- While any drain is trickling, the worn valve's description ends with "It hisses.", on a second line if there's no room. Otherwise it looks sound until the verdict.
 - A hose that a source reaches is never safe. If it's at 0.0 bar, the headline is "NOT SAFE. Water is still reaching the hose."
 - A route that names the worn valve adds "(worn)", after any "(not drawn)". "What the drawing didn't show" ends by naming it.
 - The steps never shut the worn valve, and their reasons count a trickle as feeding.
-- The worn valve is never unnecessary, and nor is anything that the textbook job would shut if it were sound.
+- The worn valve is never unnecessary, and nor is anything that the textbook job would shut if it were sound. That's every valve round the hose's section, even one that leads only to a machine.
 
 ### Proving the hose dead
 - In every plant, she has to prove the hose dead after she last turns a valve or a pump. Turning a drain doesn't undo her proof.
 - She proves it by standing, even in passing, at an open, dry drain that the hose can empty through, or at a gauge on the hose's own pipe that reads 0.0 while the hose has no open drain to empty through. Nothing tells her beforehand that it has counted.
+- The hose can empty through a trickling drain, but not through a gushing one, so a gushing drain doesn't stop the gauge from counting.
+- "To make it safe" doesn't include the proof.
 - A safe job without that lists "Not proved dead", after "Left gushing". That's a fault in the work, and not a dangerous call. A failed job doesn't list it.
 - The work order warns of worn valves, and asks for the proof.
