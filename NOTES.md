@@ -1,7 +1,7 @@
 # Notes
 
 ## Open questions
-1. Should `--worn` accept a valve if the job can then be done only by draining the hose into the trickle, closing it off and reading its gauge? Today it's refused, because the textbook has no such job, and the steps often couldn't give one without shutting the worn valve. `96 --worn V1` is an example, and about 1 valve in 350 is like it.
+1. Should `u` take back the turn of something that she has tagged since? The ticket makes no exception, and says that her tags stay as they are, but rule 7 says that nothing tagged moves. Today rule 7 wins, so she has to walk back and take the tag off first.
 
 ## Rules that must always hold
 1. I'm never told that the hose is safe while water from a source can reach it, even as a trickle.
@@ -15,6 +15,8 @@
 9. If I do all that "To make it safe" says, the hose is safe and no drain is gushing.
 10. The reason that's given for a step is true of the real pipes.
 11. If I've proved the hose dead, and turned no valve or pump since, the verdict is SAFE.
+12. One press of `u` moves at most one valve, drain or pump, and never moves me.
+13. When I'm told that there's nothing to take back, every valve, drain and pump is in the position that I found it in.
 
 ## Other rules
 - A pipe is at 6 bar or at none. Every valve holds, unless it's the plant's one worn valve.
@@ -35,12 +37,12 @@
 - A machine is listed as dry unnecessarily only if shutting the sound valves nearest to the hose would have kept it supplied. She isn't expected to open a shut cross-tie to keep a machine supplied.
 - A tag is needed on each valve or pump that would by itself let pressure or a trickle into the hose again, even a valve that was found shut. Tags are judged only once the hose is safe, and a missing one is a fault in the work, not a failure.
 - She sees the room that she's in, and remembers those that she has visited.
-- She can go back to work after a failure, and a later report counts her dangerous calls. Declaring again isn't another unless she has turned something since, even if she turned it back. Walking, chalking, tagging and a turn that a tag refuses aren't turning. A restart clears the count. Nothing is saved.
+- She can go back to work after a failure, and a later report counts her dangerous calls. Declaring again isn't another unless she has turned something since, even if she turned it back or took the turn back. Taking a turn back is itself turning. Walking, chalking, tagging and a turn that a tag refuses aren't turning. A restart clears the count. Nothing is saved.
 - A level's plant has one, two or three dangerous alterations, and one added machine. The kinds are a bypass with a hand valve, a bypass with a one-way valve, a sump pump, a valve that was removed, and a one-way valve in front of the drain.
 
 ### Worn valves
 - About half of the mechanic's and master's plants have one, fixed by the plant's number, and apprentice plants have none. It's a hand or one-way valve that the textbook job would rely on if it were sound. It changes no pipe, and nothing on the drawing.
-- `--worn V4` or `--worn none` chooses for that plant alone, at any level, restarts included. It's refused like any bad option if there's no plant number or no such valve, or if the textbook then has no job without a fault. `--worn none` needs a plant number too.
+- `--worn V4` or `--worn none` chooses for that plant alone, at any level, restarts included. It's refused like any bad option if there's no plant number or no such valve, or if the textbook then has no job without a fault. That holds even if she could do the job by draining the hose into the trickle, closing it off and reading its gauge, as with `96 --worn V1`. `--worn none` needs a plant number too.
 - Where a sound valve would stop water, the worn one passes a trickle. A source reaches whatever its trickle reaches, and trapped pressure spreads and drains through the worn valve too.
 - An open drain that only a trickle reaches "is open and trickling". It isn't gushing, and does release pressure. A pipe that only a trickle reaches is at 0.0 bar while it can empty through such a drain, and otherwise at 6.0.
 - Nothing empties by way of a pipe that's at a source's full pressure, even if the worn valve leads on from there to an open drain.
@@ -59,3 +61,12 @@
 - "To make it safe" doesn't include the proof.
 - A safe job without that lists "Not proved dead", after "Left gushing". That's a fault in the work, and not a dangerous call. A failed job doesn't list it.
 - The work order warns of worn valves, and asks for the proof.
+
+### Taking back a turn
+- While she's at work, `u` puts the valve, drain or pump that she last turned back in the position that it had, from wherever she's standing. It does nothing on the work order, the drawing or the verdict's pages.
+- The notice is like "Taken back: valve V6 is open again." A valve or a drain is "open" or "shut", and a pump is "running" or "stopped". With no turn left, it's "There's nothing to take back."
+- Each press takes back the turn before, as far as the start of the job, even past a declaration. A turn is taken back only once, there's no redo, and a new turn goes on top of those that are left. A restart or another plant begins with none.
+- Her walking, her chalk, her tags and her dangerous calls aren't taken back.
+- If what she last turned has a tag on it, nothing moves, and the notice is like "The tag on valve V4 says DO NOT OPERATE. Take it off first, with t." That turn is still the next to be taken back, and `u` doesn't skip to an earlier one.
+- The water does just what it would if she had turned the thing back by hand. Pressure that she has drained doesn't return, and pressure that she has let in stays until it's drained.
+- Taking back the turn of a valve or a pump undoes her proof that the hose is dead, and never restores an earlier one. She sees the drain or gauge that she's standing at afterward, which may be proof, but not a drain that `u` opens somewhere else.
