@@ -7,6 +7,8 @@ pub type Job {
   pub readonly water: Water,
   pub readonly tags: Set<Label> = Set(),
   pub readonly moves: List<Move> = [],
+  // What she has turned, in order, less the turns that she has taken back.
+  pub readonly undoable: List<Label> = [],
   // Whether she has seen that the hose is dead, since she last turned a valve or a pump.
   pub readonly is_proved_dead: Bool = false,
 }
@@ -69,7 +71,20 @@ pub fn Job.turn(edit self, label: Label) {
   }
 
   @moves.push(move)
+  @undoable.push(label)
   if @water.network.is_valve_or_pump(label) { @is_proved_dead = false }
+}
+
+// Takes back her last turn. That's a move like any other, so it obeys a tag, goes on the record and
+// may undo her proof, and the pressure isn't put back as it was.
+pub fn Job.take_back(edit self) {
+  require not @undoable.is_empty()
+
+  last = @undoable.size - 1
+  @turn(@undoable[last])
+
+  // Neither that turn nor the one that reversed it can be taken back now.
+  @undoable.truncate(last)
 }
 
 // She sees what a drain or a gauge shows whenever she stands at it.
