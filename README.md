@@ -27,6 +27,7 @@ The levels are `apprentice`, `mechanic` and `master`. `--worn` needs a plant's n
 |-|-|
 | arrows, or h j k l | Walk. Stand at a gauge, a drain or a machine to read it |
 | Space | Turn a valve, a drain or a pump |
+| u | Take back your last turn, from anywhere, unless what you turned has a tag on it. Press it again for the turn before |
 | t | Hang a tag, or take it off |
 | c | Chalk a pipe, to pick it up again beyond a wall |
 | d | Look at the drawing |

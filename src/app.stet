@@ -89,7 +89,13 @@ pub fn App.walk(edit self, direction: Direction) {
   @spot = next
   @notice = ""
   for room in @plant.building.rooms_at(next) { @visited.push_unique(room) }
-  if @plant.actual.piping.fittings.get(next) is some(fitting) { @job.stand_at(fitting.label) }
+  @look_here()
+}
+
+fn App.look_here(edit self) {
+  proved require @page is :floor
+
+  if @plant.actual.piping.fittings.get(@spot) is some(fitting) { @job.stand_at(fitting.label) }
 }
 
 fn App.control_here(self) -> Fitting? {
@@ -124,6 +130,32 @@ pub fn App.turn(edit self) {
     (_, true) => "You open {fitting.title()}."
     (_, false) => "You shut {fitting.title()}."
   }
+}
+
+// She can do this from anywhere, and sees only what it changes where she's standing.
+pub fn App.take_back(edit self) {
+  proved require @page is :floor
+
+  label = @job.undoable.last() else {
+    @notice = "There's nothing to take back."
+    return
+  }
+
+  fitting = @plant.actual.piping.labeled(label)
+  @job.take_back() catch Tagged {} {
+    @notice = "The tag on {fitting.title()} says DO NOT OPERATE. Take it off first, with t."
+    return
+  }
+
+  position = match (fitting.kind, @job.water.open.has(label)) {
+    (:pump(_), true) => "running"
+    (:pump(_), false) => "stopped"
+    (_, true) => "open"
+    (_, false) => "shut"
+  }
+
+  @notice = "Taken back: {fitting.title()} is {position} again."
+  @look_here()
 }
 
 pub fn App.toggle_tag(edit self) {

@@ -21,6 +21,7 @@ const symbols: List<(Kind, Bool, Text)> = [
 const keys: List<(Text, Text)> = [
   ("arrows", "walk (or h j k l)"),
   ("Space", "turn a valve, drain or pump"),
+  ("u", "take back your last turn"),
   ("t", "hang a tag, or take it off"),
   ("c", "chalk a pipe, to follow it"),
   ("d", "look at the drawing"),
@@ -45,7 +46,7 @@ pub fn show(plant: Plant) {
     )
     ui.row(gap: 3, () => {
       ui.column(() => legend())
-      ui.column(gap: 2, () => {
+      ui.column(gap: 1, () => {
         ui.column(() => key_list())
         ui.label("─┬─ joined    ─│─ only crossing")
       })

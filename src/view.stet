@@ -55,6 +55,7 @@ fn floor(edit app: App) {
 
   if pressed_direction() is some(direction) { app.walk(direction) }
   if ui.is_pressed(:char(' '), help: "turn") { app.turn() }
+  if ui.is_pressed(:char('u'), help: "undo") { app.take_back() }
   if ui.is_pressed(:char('t'), help: "tag") { app.toggle_tag() }
   if ui.is_pressed(:char('c'), help: "chalk") { app.chalk() }
   if ui.is_pressed(:char('d'), help: "drawing") { app.go_to(:drawing) }

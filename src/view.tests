@@ -306,7 +306,14 @@ test "the work order fits on a screen of 80 by 24" {
   expect order.contains("Leave no drain gushing") and order.contains("prove it dead")
   expect order.contains("Worn valves can leak.") and not order.contains("┃")
   expect order.contains("machine that needs water") and order.contains("read this page again")
+  expect order.contains("u       take back your last turn")
   expect not order.contains("…") and not player.press(" ").contains("…")
+}
+
+test "the line of keys on the floor fits in 80 columns" {
+  var player = Player.new(0)
+  expect player.press("").lines()[23].trim()
+    == "space turn  u undo  t tag  c chalk  d drawing  enter declare  ? help  q quit"
 }
 
 test "after a verdict she can start the same plant afresh" {
@@ -329,7 +336,7 @@ test "after a verdict she can go on to another plant" {
 
 test "any keys can be pressed on a screen of any size" (choices: [u8; 30], columns: u8, rows: u8) {
   set_time_limit(120s)
-  keys = "hjklhjkl tcd?\r\x1b".char_list()
+  keys = "hjklhjkl utcd?\r\x1b".char_list()
   var player = Player.new(0)
   player.session.resize((columns / 2, rows / 4))
   for choice in choices {

@@ -31,6 +31,8 @@ fn main() {
   wait_for(terminal, edit screen, "Pump house 0, apprentice")
   terminal.add(" ".bytes)
   wait_for(terminal, edit screen, "Hose H1")
+  terminal.add("u".bytes)
+  wait_for(terminal, edit screen, "nothing to take back")
   terminal.add("llll".bytes)
   wait_for(terminal, edit screen, "through the wall")
   terminal.add("hhh\r".bytes)
