@@ -1,4 +1,7 @@
 // Takes back turns in apprentice plant 0, where V4, V8 and D1 make the hose safe.
+import random
+import ./network { Lineup }
+import ./plant { Level }
 import ./player { Player }
 import ./report
 
@@ -148,4 +151,31 @@ test "a dry drain that u opens somewhere else isn't proof" {
   player.press("u")
   expect player.undo() == "Taken back: drain D1 is open again."
   expect player.press("\r\r").contains("Not proved dead")
+}
+
+// The model keeps how the whole plant stood before each turn, where the program keeps just a label.
+test "whatever she turns and tags, u puts back the lineup from before her last turn" {
+  set_time_limit(120s)
+  var player = Player.new(2, each(Level.all)), rng = random.new(each(0..3))
+  fittings = player.app.plant.actual.piping.fittings.values()
+  controls = rng.sample(fittings.filter(fitting => fitting.can_be_turned()), 5)
+  var lineups = List<Lineup>()
+  for _ in 0..60 {
+    control = controls[rng.below(controls.size)]
+    keys = [" ", " ", "t", "u", "u", "u"][rng.below(6)]
+    player.walk_to(control.label)
+    before = copy player.app
+    (open, tags) = (before.job.water.open, before.job.tags)
+    if keys != "u" {
+      player.press(keys)
+      if player.app.job.water.open != open { lineups.push(open) }
+      continue
+    }
+
+    expect (player.undo() == nothing_left) == lineups.is_empty()
+    is_free = lineups.last() is some(earlier) and tags.all(tag => earlier.has(tag) == open.has(tag))
+    expect player.app.job.water.open
+      == if is_free { lineups.remove(lineups.size - 1) } else { open }
+    expect player.app.spot == before.spot and player.app.job.tags == tags
+  }
 }
