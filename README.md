@@ -45,6 +45,11 @@ These hold for any network of pipes and valves, with or without one worn valve, 
 - A pipe keeps its pressure until it can empty through an open drain that's dry or only trickling. A pipe that can does lose its pressure.
 - Short of restarting or going to another plant, nothing that you do releases pressure in any other way, or moves what's tagged.
 
+**Taking back a turn**
+- Taking back a turn moves just the valve, drain or pump of your last turn that's left, or nothing if that's tagged or there's none. It never moves you, or changes your chalk, your tags or your count of dangerous calls.
+- It's a move like any other, so all that's said here of pressure, tags and the verdict holds after it. If it moves a valve or a pump, your earlier proof that the hose is dead no longer counts.
+- It says "There's nothing to take back." just when no turn is left, and then every valve, drain and pump is in the position that you found it in.
+
 **The verdict**
 - The hose is never called safe while it holds pressure, or while a source or a pipe that holds pressure has a route to it, even through a worn valve. It's never called dangerous while it has no pressure and no source reaches it.
 - If you've proved the hose dead, and turned no valve or pump since, it's called safe. Just the dry drains and the gauges that are described above count as proof. That walking onto one counts as looking at it is only tested.
@@ -77,7 +82,8 @@ The proofs are about calls that return, and don't rule out a crash or an endless
 - Which steps have a reason: each that shuts a valve or stops a pump that no route names, and no other. That it names the first source and drain that fit.
 - Which plants have a worn valve, that the textbook would have relied on it, and what `--worn` refuses.
 - That the steps never shut the worn valve, and that they shut drains last, and only those that would be gushing.
-- That declaring again counts as another dangerous call just if you've turned something since.
+- That `u` takes back one turn, and only while you're at work, the wording of its other notices, and that you then see just the drain or gauge that you're standing at.
+- That declaring again counts as another dangerous call just if you've turned something since, or taken a turn back.
 - That doing as "To make it safe" says never gets another machine or valve listed as shut off or dry unnecessarily.
 - That the warning of trapped pressure isn't given for nothing, in some sample jobs. It can be in others.
 - That no other choice of valves to shut leaves fewer machines dry than the textbook's. Opening a cross-tie that's usually shut sometimes does.

@@ -3,7 +3,7 @@ import ./building { Room }
 import ./grid { Direction, Spot }
 import ./job { Job, Tagged }
 import ./layout { pipe_name }
-import ./network { Pipe }
+import ./network { Label, Pipe }
 import ./piping { Fitting }
 import ./plant { Level, Plant }
 import ./review { Review }
@@ -132,12 +132,31 @@ pub fn App.turn(edit self) {
   }
 }
 
+const nothing_to_take_back = "There's nothing to take back."
+
 // She can do this from anywhere, and sees only what it changes where she's standing.
 pub fn App.take_back(edit self) {
   proved require @page is :floor
 
+  // Just what she last turned moves, unless it's tagged.
+  claim every label: Label {
+    (@job.water.open.has(label) != (old @job).water.open.has(label))
+      == ((old @job).undoable.last() == label and not (old @job).tags.has(label))
+  }
+
+  claim @spot == old @spot and @visited == old @visited and @chalked == old @chalked
+  claim identical(@job.tags, (old @job).tags) and @dangerous_calls == old @dangerous_calls
+
+  // She's told that there's nothing to take back only when everything is as she found it.
+  claim (@notice == nothing_to_take_back) == (old @job).undoable.is_empty()
+  claim if @notice == nothing_to_take_back {
+    every label: Label {
+      @job.water.open.has(label) == @plant.actual.network.usual_lineup.has(label)
+    }
+  }
+
   label = @job.undoable.last() else {
-    @notice = "There's nothing to take back."
+    @notice = nothing_to_take_back
     return
   }
 

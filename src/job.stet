@@ -17,6 +17,12 @@ pub type Job {
   // The record is true and complete: replaying it gives the water as it is now.
   claim any start: Water { start.is_untouched() and start.leads_to(@moves, @water) }
 
+  // Whatever isn't as she found it has an odd number of turns left to take back.
+  claim every label: Label {
+    (@water.open.has(label) == @water.network.usual_lineup.has(label))
+      == (@undoable.count(turned => turned == label) % 2 == 0)
+  }
+
   claim every method { @can_follow(old self) }
 
 // Whether it's the same plant, nothing that was tagged has moved, and only a drain has let any
@@ -35,6 +41,7 @@ pub data Tagged {}
 pub fn Job.new(network: Network) -> Job {
   claim identical(result.water.network, network) and result.water.is_untouched()
   claim result.tags.is_empty() and result.moves.is_empty() and not result.is_proved_dead
+  claim result.undoable.is_empty()
 
   Job { water: Water.new(network) }
 }
@@ -50,6 +57,7 @@ pub fn Job.turn(edit self, label: Label) {
     @water.follows(old @water, turning) and @moves == old @moves + [turning]
   }
 
+  claim if succeeds { @undoable == old @undoable + [label] }
   claim if succeeds {
     @is_proved_dead == (old @is_proved_dead and not @water.network.is_valve_or_pump(label))
   }
@@ -78,7 +86,22 @@ pub fn Job.turn(edit self, label: Label) {
 // Takes back her last turn. That's a move like any other, so it obeys a tag, goes on the record and
 // may undo her proof, and the pressure isn't put back as it was.
 pub fn Job.take_back(edit self) {
-  require not @undoable.is_empty()
+  proved require not @undoable.is_empty()
+  spec label = (old @undoable)[(old @undoable).size - 1]
+  spec turning = Move { label, opens: not (old @water).open.has(label) }
+
+  claim fails == (old @tags).has(label)
+  claim if fails { identical(self, old self) }
+  claim if succeeds { old @undoable == @undoable + [label] }
+  claim if succeeds {
+    @water.follows(old @water, turning) and @moves == old @moves + [turning]
+  }
+
+  claim if succeeds {
+    @is_proved_dead == (old @is_proved_dead and not @water.network.is_valve_or_pump(label))
+  }
+
+  claim identical(@tags, old @tags)
 
   last = @undoable.size - 1
   @turn(@undoable[last])
