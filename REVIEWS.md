@@ -1,0 +1,23 @@
+# Reviews
+
+## 2027-01-08, at 75aaa23
+I found one bug, a small one. I saw no hose wrongly called safe, no broken route and no crash. Below, a list of labels is what she turns, in order.
+
+### Bug: some plants can be done faultlessly by trusting the drawing
+- **Input:** `tmp/main 13`. Turn V4 V5 D2, tag V4 and V5, go back to the hose and declare. That job comes from the drawing alone, where V4 and V5 are the nearest valves toward the sources, and V6 leads only to D2 and a machine. `tmp/main 55` is the same with V4 D3 and a tag on V4.
+- **Right answer:** NOT SAFE, or else such a plant isn't offered. README.md says that "trusting the drawing leaves the hose under pressure", and that's the lesson that the trainer is for.
+- **What it did:** "SAFE. The hose comes off dry, and nothing was shut off unnecessarily." She needn't notice any alteration.
+- **How often:** in 166 of the first 40,000 apprentice plants, and in none of about 3,000 at each other level. The first question below is a commoner form of it.
+
+### For the owner to decide
+I saw each of these in the built program. None breaks a rule in NOTES.md.
+1. Should a job that shuts farther valves be able to miss the alterations? In apprentice 0, V2 P1 D1 with V2 and P1 tagged is faultless both on the drawing and in the plant. She never finds the bypass, and stops a pump that V4 V8 D1 leaves running. Some job is faultless on both in 876 of 3,000 apprentice plants, 87 of 1,000 mechanic's and 6 of 500 master's.
+2. Should a pump that's left off be listed, if the job needed it only for a while? In apprentice 0, P1 V1 D1 D1 V4 V8 V1, with V4 and V8 tagged and G2 read, is told that "nothing was shut off unnecessarily", with the well pump still stopped. NOTES.md has this as a rule.
+3. Should she be warned that putting back what's unnecessary will set a drain gushing? In apprentice 0, V4 V8 D2 V1 P1 D1 lists V1 and P1. She puts them back, and the next report faults her for D2.
+4. Should "Not proved dead" name a drain that would count? In `468 --worn V1`, P1 D1 V1 is told only to shut V4. She does, and sees that D1, which emptied the hose, is open and dry. She's then told to "check that an open drain for the hose is dry", since shutting V4 cut the hose off from D1. I saw the steps end like that only with `--worn`.
+5. Should a step say that a tag is in its way? In apprentice 0, she tags V4 while it's open, and the steps say to shut it. The valve does tell her when she gets there. Likewise `u` stops at a tag, which is NOTES.md's open question.
+
+### What I tried
+- The textbook's job on 40,000 apprentice plants and about 3,000 and 4,000 at the other levels. Each was faultless.
+- Over a million random jobs on plants of each level, and more with each valve worn in turn on 1,000 apprentice and about 280 master's plants. No step was idle, turned a thing twice, shut the worn valve, or lacked both a route and a reason. Doing the steps never got another valve or machine listed.
+- In the built program, on a terminal: `u` after a verdict, against a tag and on a distant drain; 5,000 turns, all taken back; resizing from 1 by 1 to 300 by 100 on a scrolled report; going past the last plant; stray bytes and a paste; closing the terminal; and bad options.
