@@ -1,6 +1,6 @@
 # Walking Down the Pipes
 
-A maintenance trainer for the terminal. A hose has to come off somewhere in a generated pump house. Cut it off from every source, drain it, tag your valves and prove it dead, and leave the rest of the plant running, with no drain gushing. You have a drawing, but the plant has been altered since, and trusting the drawing leaves the hose under pressure. About half of the mechanic's and master's plants also have a worn valve that passes a trickle, so a gauge at zero can fool you. After your last valve or pump, stand at an open drain for the hose and see that it's dry, or with no such drain open, read the gauge on the hose's own pipe.
+A maintenance trainer for the terminal. A hose has to come off somewhere in a generated pump house. Cut it off from every source, drain it, tag your valves and prove it dead, and leave the rest of the plant running, with no drain gushing. You have a drawing, but the plant has been altered since, and trusting the drawing leaves the hose under pressure. About half of the mechanic's and master's plants also have a worn valve that passes a trickle, so a gauge at zero can fool you. To prove the hose dead after your last valve or pump, stand at an open drain that the hose can empty through, and see that it's dry. A gauge at zero on the hose's own pipe also counts, but only while the hose can't empty through any drain, even a trickling one.
 
     ▒▒▒▒▒▒▒▒▒▒▒▒▒▒▒▒▒▒▒▒▒▒▒▒▒▒▒▒▒▒▒▒▒▒▒▒▒▒▒▒▒▒▒▒▒▒▒▒▒
     ▒            E2  V7     ▒                       ▒
@@ -38,40 +38,47 @@ The levels are `apprentice`, `mechanic` and `master`. `--worn` needs a plant's n
 After a verdict, Enter switches between the map and the report, the arrows or j and k scroll a long report, Esc goes back to work, r restarts, n goes to the next plant, and + or - to a harder or an easier one.
 
 ## What's proved
-These hold for any network of pipes and valves, with or without one worn valve, after any moves. A source reaches whatever its trickle reaches, and supplies what it reaches by more than a trickle. The proofs begin at the network and end at the verdict's lists. That the network is the one on the screen, and that the report puts those lists into the right words, are only tested.
+These hold in any plant, with or without a worn valve, after any moves. A source *reaches* a pipe if even a trickle gets there, and *supplies* it if more than a trickle does. The *textbook* is the program's own way to do the job, by shutting the nearest sound valves and opening a drain.
+
+The rules share two gaps:
+- They're about the program's model of the pipes, and the verdict that it works out. That the screen shows those truly is only tested: the map, what gauges and drains read, the words SAFE and NOT SAFE, and the report's lines.
+- The textbook's job is proved to make the hose safe. That it shuts the nearest valves, and spares the machines that it can, is only tested.
 
 **Pressure**
-- Whatever a source supplies has pressure, and so has whatever a trickle reaches, unless it can empty through a drain. Trapped pressure spreads through every valve that lets it pass, including a worn one, and pressure comes from nowhere else.
+- A pipe that a source supplies has pressure, even with a drain open. One that only a trickle reaches has pressure unless it can empty through a drain.
+- Trapped pressure spreads through every valve that lets it pass, including a worn one. Pressure comes from nowhere else.
 - A pipe keeps its pressure until it can empty through an open drain that's dry or only trickling. A pipe that can does lose its pressure.
 - Short of restarting or going to another plant, nothing that you do releases pressure in any other way, or moves what's tagged.
 
 **Taking back a turn**
-- Taking back a turn moves just the valve, drain or pump of your last turn that's left, or nothing if that's tagged or there's none. It never moves you, or changes your chalk, your tags or your count of dangerous calls.
+- It moves just the valve, drain or pump of the last turn that you haven't yet taken back. If that's tagged, or no turn is left, nothing moves. It never moves you, or changes your chalk, your tags or your count of dangerous calls.
 - It's a move like any other, so all that's said here of pressure, tags and the verdict holds after it. If it moves a valve or a pump, your earlier proof that the hose is dead no longer counts.
 - It says "There's nothing to take back." just when no turn is left, and then every valve, drain and pump is in the position that you found it in.
 
 **The verdict**
 - The hose is never called safe while it holds pressure, or while a source or a pipe that holds pressure has a route to it, even through a worn valve. It's never called dangerous while it has no pressure and no source reaches it.
-- If you've proved the hose dead, and turned no valve or pump since, it's called safe. Just the dry drains and the gauges that are described above count as proof. That walking onto one counts as looking at it is only tested.
+- If you've proved the hose dead, and turned no valve or pump since, it's called safe. Only the dry drain and the gauge that are described at the top of this page count as proof. That walking onto one counts as looking at it is only tested.
 - Every failure has at least one list of pipes, and one for each source that reaches the hose. Each list starts at the hose, is unbroken, and ends at the running source that it names, or at a pipe with trapped pressure.
 - The steps under "To make it safe" do make it safe and leave no drain gushing, and there are some just when it isn't safe. They don't mention any tags that you have to take off first.
-- A reason that's given for a step is true: if you did all the other steps, the source that it names would reach the hose, or else would reach the drain that it names. That drain is one that the hose empties through when you do them all, and it's named only if no source would reach the hose.
+- A step's reason, such as "or M1 will feed the hose", is true of what would happen if you left out just that step. It names a drain only if no source would reach the hose, and the hose empties through that drain when you do every step.
 - The verdict's pages hold the verdict on your job as it stands, worked out from the real plant's network and not the drawing's.
 
 **Faults in the work**
-- A valve or a pump is called unnecessary only if you found it open and left it shut. Your job would have ended safe if you had left all of those alone, and wouldn't if you had also left alone any one other that you found open and left shut, and that isn't excused. For a failed job, that counts the steps that you missed. The record of your moves that this rests on is true and complete. So something that your job needed for a while isn't listed, even if you could have put it back since.
-- Nothing that's excused is called unnecessary. That's each hand valve on a pipe that a one-way valve leads into from the hose's own, the worn valve, and all that the textbook would shut if that were sound.
+- A valve or a pump is called unnecessary only if you found it open and left it shut. Had you never touched anything on that list, your other moves would still have made the hose safe. A failed job is judged as if you had gone on to do "To make it safe".
+- Some valves and pumps are excused, and never called unnecessary: the worn valve, whatever the textbook would shut if that valve were sound, and the hand valves on a pipe that the hose's own pipe feeds through a one-way valve.
+- Whatever else you found open and left shut was needed, once the listed ones are left alone. It may have been needed only for a while, or only for your way of doing the job, so an empty list doesn't mean that you shut off the least that you could.
 - After a safe job, you could put back everything that's called unnecessary, and no source would reach the hose.
-- Unless you're warned of trapped pressure, you can finish the job and then put back any of that, in any order, and the hose stays safe.
-- A machine is listed just if it's dry, and the textbook's job, which is safe, would have kept it supplied.
-- After a safe job, a tag is called missing from just those shut valves and stopped pumps that have none and would let pressure or a trickle into the hose. After a faultless job, turning any one thing that has no tag leaves the hose safe.
+- Unless you're warned of trapped pressure, you can finish the job and then put back any of those, in any order, and the hose stays safe. A drain that you left open elsewhere may start gushing, though.
+- A machine is listed as left without water just if it has lost its supply, and the textbook's job would have kept it supplied.
+- After a safe job, a shut valve or a stopped pump is listed as not tagged just if it has no tag, and turning it alone would let pressure or a trickle into the hose. After a faultless job, turning any one thing that has no tag leaves the hose safe.
 - After a safe job, just the open drains that a source supplies are listed as left gushing, and after a failed job none is. A job is never faultless while a drain is gushing.
-- A job is told that it's not proved dead just if it's safe and has no proof, and it's never faultless without one.
+- You're told "Not proved dead" just if the hose is safe and you haven't proved it dead. A job is never faultless without that proof.
 
 The proofs are about calls that return, and don't rule out a crash or an endless search.
 
 ## What's checked as it runs
-- A plant is offered only if a textbook plan has been found, and shutting the nearest valves on its drawing leaves the hose unsafe, even with all of the drawing's drains open. A valve that you make worn with `--worn` isn't held to the second.
+- A plant is offered only if a textbook job has been found for it.
+- It's also offered only if the textbook job for its drawing leaves the real hose unsafe, even with all of the drawing's drains open. Other jobs that look right on the drawing aren't checked, and some of them work (see REVIEWS.md). `--worn` doesn't repeat this check.
 - A valve is worn only if the textbook's job has then been done on that plant, and judged faultless.
 - No valve has the label of another valve, a source or a drain, and no source has a drain's. The proof that the textbook plan works depends on that.
 
