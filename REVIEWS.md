@@ -21,3 +21,20 @@ I saw each of these in the built program. None breaks a rule in NOTES.md.
 - The textbook's job on 40,000 apprentice plants and about 3,000 and 4,000 at the other levels. Each was faultless.
 - Over a million random jobs on plants of each level, and more with each valve worn in turn on 1,000 apprentice and about 280 master's plants. No step was idle, turned a thing twice, shut the worn valve, or lacked both a route and a reason. Doing the steps never got another valve or machine listed.
 - In the built program, on a terminal: `u` after a verdict, against a tag and on a distant drain; 5,000 turns, all taken back; resizing from 1 by 1 to 300 by 100 on a scrolled report; going past the last plant; stray bytes and a paste; closing the terminal; and bad options.
+
+## 2027-01-08, a second review, at 774e3bb
+I found no new bug. The code hasn't changed, so the bug and the five questions above still stand.
+
+### For the owner to decide
+I saw each of these in the built program. None breaks a rule in SPEC.md, README.md or NOTES.md.
+
+6. Should a worn valve be able to make shutting down the whole plant the right answer? In `3 --level mechanic`, turn V1 V3 D2, tag V1 and V3, and declare. Those are the two sources' own valves, so all four machines are dry, including the fire sprinklers, and she needn't find an alteration or the worn valve. She's told "nothing was shut off unnecessarily". With `--worn none`, the same job is faulted for three machines. The textbook leaves every machine dry in 2,116 of the first 20,000 mechanic's plants and 878 of the first 12,000 master's. All of those have a worn valve, and in the others it always keeps more than half supplied.
+7. Should a sump pump count as a machine's supply? In apprentice 5698, the textbook's V1 V3 V6 D1 leaves the laundry, the canteen supply and the boiler fed only by sump pump P2, which isn't drawn. If she stops P2 as well, she's faulted for it and for all three machines. The textbook relies on a sump pump like that in 34 of 144,000 plants.
+8. Should the heading for missing tags mention a trickle? In `0 --worn V4`, V4 V8 V2 V3 D1 lists V3 under "Not tagged, though turning it would pressurize the hose". She opens V3, and the hose's gauge G2 still reads 0.0 bar. The tag is needed, since a trickle reaches the hose, but the reason that she's given isn't true.
+
+### What I tried
+- 4,100 jobs typed into the built program on a terminal, on plants of each level. Each was the textbook's job with random slips, tags, `u` and early declarations. I compared the report with a separate model of NOTES.md's rules, which took each plant's network from the program and followed her every step. They agreed on the verdict, dry machines, gushing drains, missing tags, the proof (even in passing) and the count of dangerous calls. In the model, the steps made the hose safe with all that was called unnecessary left alone.
+- Generating 100,000 apprentice, 20,000 mechanic's and 25,000 master's plants, including the last 1,000 numbers. None crashed, and the slowest took 0.7 s. In all but those 1,000, each valve that's drawn but gone is named under "What the drawing didn't show".
+- Whether rule 5 can clash with proving the hose dead, where she drains the whole plant first and is then blamed for a textbook valve that only keeps its drain dry. I found no such case in those plants, or with each valve worn in turn on 3,500. The nearest was master's 9981, which is graded faultless.
+- Whether a later alteration can make a removed valve harmless. It didn't in about 3,100 plants.
+- Declaring after 2,000 turns in a master's plant, which was answered at once; the report's scrolling after switching pages and plants; `+` and `-`; Ctrl-Z and `fg`; Esc run together with another key; no color; and no terminal. The only oddity was that tmux's keypad Enter (`KPEnter`) didn't declare, where its main Enter did.
