@@ -114,6 +114,44 @@ test "a valve can't be worn if the textbook would have to drain the hose into it
   expect plant.with_worn(plant.actual.network.links.first_where(link => link.label == "V1")) is none
 }
 
+// She turns these in order, tags the others, and has the job judged.
+fn review_of(plant: Plant, turned: Str, tagged: Str = "") -> Review {
+  var job = Job.new(plant.actual.network)
+  for label in turned.words() {
+    job.turn(label)
+    job.stand_at(label)
+  }
+
+  for label in tagged.words() { job.toggle_tag(label) }
+  Review.of(job, plant.textbook)
+}
+
+// V1 and V3 are the two sources' own valves.
+test "shutting down the whole plant is the right answer only if an instructor makes it so" {
+  plant = Plant.generate(:mechanic, 3)
+  review = review_of(plant, "V1 V3 D2", "V1 V3")
+  expect review.grade() == :untidy and review.needlessly_dry == ["E1", "E2", "E4"]
+  expect plant.actual.network.worn is none
+
+  valve = plant.actual.network.links.first_where(link => link.label == "V2")
+  chosen = plant.with_worn(valve) else panic("V2 can't be worn")
+  expect review_of(chosen, "V1 V3 D2", "V1 V3").grade() == :faultless
+}
+
+// With V4 worn, mechanic's plant 5 would have every machine dry.
+test "another valve is worn in place of one that would leave every machine dry" {
+  plant = Plant.generate(:mechanic, 5)
+  expect plant.actual.network.is_worn("C2")
+  expect review_of(plant, "").still_to_do.map(move => move.label) == ["P1", "V4", "V5", "D4"]
+}
+
+test "a valve may be worn though only one machine keeps its supply" {
+  plant = Plant.generate(:mechanic, 13)
+  network = plant.actual.network
+  expect network.is_worn("V4") and network.machines.size == 4
+  expect Water.new(network).after(plant.textbook).dry_machines().size == 3
+}
+
 test "a number always gives the same plant" {
   first = Plant.generate(:apprentice, 7).actual.piping
   expect Plant.generate(:apprentice, 7).actual.piping == first
