@@ -3,6 +3,7 @@ import random { Rng }
 import ./alterations { Trap }
 import ./building { Building }
 import ./design
+import ./fitness
 import ./fitter { Fitter, NoRoom }
 import ./job { Job, Tagged }
 import ./layout { Layout }
@@ -33,6 +34,9 @@ pub type Plant {
 
 // The same level and number always give the same plant.
 pub fn Plant.generate(level: Level, number: u32) -> Plant {
+  // Shutting down the whole plant is never the right answer.
+  claim fitness.keeps_a_machine(result.by_the_book())
+
   var rng = random.stream(number, Int(level))
 
   // The traps are chosen once, or those that are easiest to fit would come up most. They're set in
@@ -42,6 +46,9 @@ pub fn Plant.generate(level: Level, number: u32) -> Plant {
     return attempt(level, number, traps, random.new(rng.next())) catch NoRoom {} { continue }
   }
 }
+
+// The water once the textbook's job has been done.
+pub fn Plant.by_the_book(self) -> Water { Water.new(@actual.network).after(@textbook) }
 
 // The same plant with this valve worn and no other, or with none. Returns none if the textbook then
 // has no way to do the job without a fault.
