@@ -17,6 +17,7 @@
 11. If I've proved the hose dead, and turned no valve or pump since, the verdict is SAFE.
 12. One press of `u` moves at most one valve, drain or pump, and never moves me.
 13. When I'm told that there's nothing to take back, every valve, drain and pump is in the position that I found it in.
+14. In a plant that I'm offered without `--worn`, the textbook's job keeps a machine supplied.
 
 ## Other rules
 - A pipe is at 6 bar or at none. Every valve holds, unless it's the plant's one worn valve.
@@ -41,8 +42,8 @@
 - A level's plant has one, two or three dangerous alterations, and one added machine. The kinds are a bypass with a hand valve, a bypass with a one-way valve, a sump pump, a valve that was removed, and a one-way valve in front of the drain.
 
 ### Worn valves
-- About half of the mechanic's and master's plants have one, fixed by the plant's number, and apprentice plants have none. It's a hand or one-way valve that the textbook job would rely on if it were sound. It changes no pipe, and nothing on the drawing.
-- `--worn V4` or `--worn none` chooses for that plant alone, at any level, restarts included. It's refused like any bad option if there's no plant number or no such valve, or if the textbook then has no job without a fault. That holds even if she could do the job by draining the hose into the trickle, closing it off and reading its gauge, as with `96 --worn V1`. `--worn none` needs a plant number too.
+- A little under half of the mechanic's and master's plants have one, fixed by the plant's number, and apprentice plants have none. It's a hand or one-way valve that the textbook job would rely on if it were sound. If the first choice would break rule 14, another is worn, or none if there's no other. It changes no pipe, and nothing on the drawing.
+- `--worn V4` or `--worn none` chooses for that plant alone, at any level, restarts included. It's refused like any bad option if there's no plant number or no such valve, or if the textbook then has no job without a fault. That holds even if she could do the job by draining the hose into the trickle, closing it off and reading its gauge, as with `96 --worn V1`. `--worn none` needs a plant number too. It isn't refused for breaking rule 14.
 - Where a sound valve would stop water, the worn one passes a trickle. A source reaches whatever its trickle reaches, and trapped pressure spreads and drains through the worn valve too.
 - An open drain that only a trickle reaches "is open and trickling". It isn't gushing, and does release pressure. A pipe that only a trickle reaches is at 0.0 bar while it can empty through such a drain, and otherwise at 6.0.
 - Nothing empties by way of a pipe that's at a source's full pressure, even if the worn valve leads on from there to an open drain.

@@ -73,6 +73,8 @@ fn is_faultless(network: Network, textbook: [Move]) -> Bool {
 }
 
 fn attempt(level: Level, number: u32, traps: [Trap], take rng: Rng) -> Plant {
+  claim if succeeds { result.is_fit() }
+
   building = Building.new(level.rooms_across, level.rooms_down, edit rng)
   var fitter = Fitter { building, piping: Piping.new(), rng }
   design.build(edit fitter, level.machines, level.ties)
@@ -91,15 +93,18 @@ fn attempt(level: Level, number: u32, traps: [Trap], take rng: Rng) -> Plant {
   trusting = drawn_plan + drawing.network.drains.map(drain => Move.open(drain.label))
   if not is_worth_doing(Water.new(actual.network), trusting, textbook) { fail NoRoom {} }
   sound = Plant { level, number, building, actual, drawing, corrections, textbook }
+  if not sound.is_fit() { fail NoRoom {} }
 
   // This comes last and can't fail, so a worn valve changes nothing else about a plant.
   if not fitter.rng.chance(level.chance_of_wear) { return sound }
   wear_a_valve(sound, trusting, edit fitter.rng) else sound
 }
 
-// Picks a valve that the textbook relies on, and that keeps it dangerous to trust the drawing. A
-// few plants have none that can be done without.
+// Picks a valve that the textbook relies on, that keeps it dangerous to trust the drawing, and that
+// leaves the plant fit to offer. Some plants have no such valve.
 fn wear_a_valve(sound: Plant, trusting: [Move], edit rng: Rng) -> Plant? {
+  claim if result is some(plant) { plant.is_fit() }
+
   valves = sound.actual.network.links
   for valve in rng.sample(valves, valves.size) {
     start = Water.new(sound.actual.with_worn(valve).network)
@@ -107,10 +112,18 @@ fn wear_a_valve(sound: Plant, trusting: [Move], edit rng: Rng) -> Plant? {
       continue
     }
 
-    if sound.with_worn(valve) is some(plant) { return plant }
+    if sound.with_worn(valve) is some(plant) and plant.is_fit() { return plant }
   }
 
   none
+}
+
+// A worn valve changes the textbook's job, so this is asked both before and after one is worn.
+fn Plant.is_fit(self) -> Bool {
+  claim if result { fitness.keeps_a_machine(@by_the_book()) }
+
+  supplied = @by_the_book().supplied()
+  @actual.network.machines.any(machine => supplied.has(machine.pipe))
 }
 
 // Trusting the drawing has to be dangerous, and shutting off the whole plant has to be wasteful.
