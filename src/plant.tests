@@ -152,6 +152,41 @@ test "a valve may be worn though only one machine keeps its supply" {
   expect Water.new(network).after(plant.textbook).dry_machines().size == 3
 }
 
+// Each shuts some of what the textbook would on the drawing, and opens some of the drawing's
+// drains.
+fn jobs_from_the_drawing(plant: Plant) -> List<List<Move>> {
+  drawn_plan = plan.find(plant.drawing.network) else panic("the drawing has no plan")
+  draining = plant.drawing.network.drains.map(drain => Move.open(drain.label))
+  var jobs: List<List<Move>> = [[]]
+  for move in drawn_plan.filter(move => not move.opens) + draining {
+    jobs += jobs.map(steps => steps + [move])
+  }
+
+  jobs
+}
+
+fn expect_drawing_misleads(plant: Plant) {
+  start = Water.new(plant.actual.network)
+  for steps in jobs_from_the_drawing(plant) { expect not start.after(steps).is_hose_safe() }
+}
+
+// These numbers' first choices of plant can be done by leaving out one of the drawing's valves.
+test "shutting only some of what the drawing calls for isn't safe either" {
+  expect_drawing_misleads(Plant.generate(:apprentice, each(13, 55)))
+}
+
+test "a job that shuts farther valves may still miss an alteration" {
+  expect review_of(Plant.generate(:apprentice, 0), "V2 P1 D1", "V2 P1").grade() == :faultless
+}
+
+// In plant 45, the drawing's V4 V5 D2 can't be done, since V5 is gone.
+test "a number keeps its plant if no job from the drawing is safe" {
+  plant = Plant.generate(:apprentice, 45)
+  expect_drawing_misleads(plant)
+  expect plant.corrections[0] == "Valve V5 in the valve pit was replaced by plain pipe."
+  expect review_of(plant, "P1 V4 D2", "P1 V4").grade() == :faultless
+}
+
 test "a number always gives the same plant" {
   first = Plant.generate(:apprentice, 7).actual.piping
   expect Plant.generate(:apprentice, 7).actual.piping == first
