@@ -37,6 +37,9 @@ pub fn Plant.generate(level: Level, number: u32) -> Plant {
   // Shutting down the whole plant is never the right answer.
   claim fitness.keeps_a_machine(result.by_the_book())
 
+  // Nor is anything that she could work out from the drawing's textbook job alone.
+  claim fitness.defeats_the_drawing(result.actual.network, result.drawing.network)
+
   var rng = random.stream(number, Int(level))
 
   // The traps are chosen once, or those that are easiest to fit would come up most. They're set in

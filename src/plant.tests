@@ -38,6 +38,7 @@ fn expect_fair(plant: Plant) {
 
   drawn_plan = plan.find(plant.drawing.network) else panic("the drawing has no plan")
   expect review_after(plant, drawn_plan).grade() == :dangerous
+  expect_drawing_misleads(plant)
 
   // She needn't pick the drain that the planner does, or shut a valve that leads nowhere.
   as_drawn = Water.new(plant.drawing.network)
