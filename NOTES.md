@@ -18,6 +18,7 @@
 12. One press of `u` moves at most one valve, drain or pump, and never moves me.
 13. When I'm told that there's nothing to take back, every valve, drain and pump is in the position that I found it in.
 14. In a plant that I'm offered without `--worn`, the textbook's job keeps a machine supplied.
+15. In such a plant, no job from the drawing makes the hose safe.
 
 ## Other rules
 - A pipe is at 6 bar or at none. Every valve holds, unless it's the plant's one worn valve.
@@ -40,10 +41,12 @@
 - She sees the room that she's in, and remembers those that she has visited.
 - She can go back to work after a failure, and a later report counts her dangerous calls. Declaring again isn't another unless she has turned something since, even if she turned it back or took the turn back. Taking a turn back is itself turning. Walking, chalking, tagging and a turn that a tag refuses aren't turning. A restart clears the count. Nothing is saved.
 - A level's plant has one, two or three dangerous alterations, and one added machine. The kinds are a bypass with a hand valve, a bypass with a one-way valve, a sump pump, a valve that was removed, and a one-way valve in front of the drain.
+- A *job from the drawing* shuts some or all of what the textbook would shut on the drawing, and then opens any of the drawing's drains. A job that shuts farther valves may be faultless though she has missed an alteration.
+- If a plant would break rule 14 or 15 with every valve sound, its number gives another plant.
 
 ### Worn valves
-- A little under half of the mechanic's and master's plants have one, fixed by the plant's number, and apprentice plants have none. It's a hand or one-way valve that the textbook job would rely on if it were sound. If the first choice would break rule 14, another is worn, or none if there's no other. It changes no pipe, and nothing on the drawing.
-- `--worn V4` or `--worn none` chooses for that plant alone, at any level, restarts included. It's refused like any bad option if there's no plant number or no such valve, or if the textbook then has no job without a fault. That holds even if she could do the job by draining the hose into the trickle, closing it off and reading its gauge, as with `96 --worn V1`. `--worn none` needs a plant number too. It isn't refused for breaking rule 14.
+- A little under half of the mechanic's and master's plants have one, fixed by the plant's number, and apprentice plants have none. It's a hand or one-way valve that the textbook job would rely on if it were sound. If the first choice would break rule 14 or 15, another is worn, or none if there's no other. It changes no pipe, and nothing on the drawing.
+- `--worn V4` or `--worn none` chooses for that plant alone, at any level, restarts included. It's refused like any bad option if there's no plant number or no such valve, or if the textbook then has no job without a fault. That holds even if she could do the job by draining the hose into the trickle, closing it off and reading its gauge, as with `96 --worn V1`. `--worn none` needs a plant number too. It isn't refused for breaking rule 14 or 15.
 - Where a sound valve would stop water, the worn one passes a trickle. A source reaches whatever its trickle reaches, and trapped pressure spreads and drains through the worn valve too.
 - An open drain that only a trickle reaches "is open and trickling". It isn't gushing, and does release pressure. A pipe that only a trickle reaches is at 0.0 bar while it can empty through such a drain, and otherwise at 6.0.
 - Nothing empties by way of a pipe that's at a source's full pressure, even if the worn valve leads on from there to an open drain.

@@ -92,7 +92,8 @@ fn attempt(level: Level, number: u32, traps: [Trap], take rng: Rng) -> Plant {
   actual = Layout.of(fitter.piping)
   textbook = plan.find(actual.network) else fail NoRoom {}
 
-  // She might pick any drain on the drawing, and one that's open never adds pressure.
+  // The drawing's whole job may open a cross-tie, which `is_fit` doesn't try. She might pick any
+  // drain on the drawing, and one that's open never adds pressure.
   trusting = drawn_plan + drawing.network.drains.map(drain => Move.open(drain.label))
   if not is_worth_doing(Water.new(actual.network), trusting, textbook) { fail NoRoom {} }
   sound = Plant { level, number, building, actual, drawing, corrections, textbook }
@@ -124,9 +125,13 @@ fn wear_a_valve(sound: Plant, trusting: [Move], edit rng: Rng) -> Plant? {
 // A worn valve changes the textbook's job, so this is asked both before and after one is worn.
 fn Plant.is_fit(self) -> Bool {
   claim if result { fitness.keeps_a_machine(@by_the_book()) }
+  claim if result {
+    fitness.defeats_the_drawing(@actual.network, @drawing.network)
+  }
 
   supplied = @by_the_book().supplied()
   @actual.network.machines.any(machine => supplied.has(machine.pipe))
+    and fitness.is_misleading(@drawing.network, @actual.network)
 }
 
 // Trusting the drawing has to be dangerous, and shutting off the whole plant has to be wasteful.
