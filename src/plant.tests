@@ -188,6 +188,20 @@ test "a number keeps its plant if no job from the drawing is safe" {
   expect review_of(plant, "P1 V4 D2", "P1 V4").grade() == :faultless
 }
 
+fn expect_no_need_of_sump(plant: Plant) {
+  fittings = plant.actual.piping.fittings.values()
+  pumps = fittings.filter(fitting => fitting.title().starts_with("sump pump"))
+  finished = plant.by_the_book()
+  stopped = finished.after(pumps.map(pump => Move.shut(pump.label)))
+  expect stopped.dry_machines() == finished.dry_machines()
+}
+
+// These numbers' first choices of plant leave machines on sump water.
+test "after the textbook's job, stopping a sump pump takes no machine's supply away" {
+  (level, number) = each((Level.apprentice, 5698), (Level.mechanic, 1013), (Level.master, 2865))
+  expect_no_need_of_sump(Plant.generate(level, u32(number)))
+}
+
 test "a number always gives the same plant" {
   first = Plant.generate(:apprentice, 7).actual.piping
   expect Plant.generate(:apprentice, 7).actual.piping == first
