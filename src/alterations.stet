@@ -2,13 +2,16 @@
 import ./fitter { Fitter, NoRoom, Part }
 import ./grid { Spot }
 import ./layout { Layout }
-import ./network { Pipe }
+import ./network { Label, Pipe }
+import ./piping { Kind, Piping }
 import ./plan
 import ./water { Move, Water }
 
 pub type Trap = missing_valve | false_drain | one_way_feed | bypass | sump_pump
 
 const tries_for_each_trap = 8
+
+const sump_pump: Kind = :pump("sump pump")
 
 // Alters the plant so that its textbook plan no longer works but another does, and says what was
 // done. If this fails, the piping may be left half altered.
@@ -63,8 +66,12 @@ fn add_pump(edit fitter: Fitter, inside: [Spot]) -> Text {
   tee = pick_hidden_tee(edit fitter, inside)
   spot = fitter.pick_near(fitter.empty_spots(), tee, 4, 10)
   fitter.run_line(spot, tee, [:one_way])
-  label = fitter.piping.fit(spot, :pump("sump pump"))
+  label = fitter.piping.fit(spot, sump_pump)
   "Sump pump {label} was installed in the {fitter.building.name_at(spot)}."
+}
+
+pub fn sump_pumps(piping: Piping) -> List<Label> {
+  piping.fittings.values().filter(fitting => fitting.kind == sump_pump).map(pump => pump.label)
 }
 
 fn remove_valve(edit fitter: Fitter, old_plan: [Move]) -> Text {

@@ -9,6 +9,20 @@ pub spec fn keeps_a_machine(water: Water) -> Bool {
   any machine in water.network.machines { is_supplied(water.network, water.open, machine.pipe) }
 }
 
+// Whether each machine that's supplied has more than a trickle from a source that isn't one of
+// these.
+pub spec fn leaves_none_on(water: Water, pumps: [Label]) -> Bool {
+  every machine in water.network.machines {
+    if is_supplied(water.network, water.open, machine.pipe) {
+      any source in water.network.sources {
+        not pumps.has(source.label)
+          and source.is_on(water.open)
+          and water.network.sound().has_route(water.open, :downstream, source.pipe, machine.pipe)
+      }
+    }
+  }
+}
+
 // Whether the real hose is still live after every job from the drawing.
 pub spec fn defeats_the_drawing(actual: Network, drawing: Network) -> Bool {
   if not drawing.has_unique_labels() { return false }

@@ -37,7 +37,10 @@ pub fn Plant.generate(level: Level, number: u32) -> Plant {
   // Shutting down the whole plant is never the right answer.
   claim fitness.keeps_a_machine(result.by_the_book())
 
-  // Nor is anything that she could work out from the drawing's textbook job alone.
+  // No machine is expected to live on sump water.
+  claim fitness.leaves_none_on(result.by_the_book(), alterations.sump_pumps(result.actual.piping))
+
+  // Trusting the drawing never works.
   claim fitness.defeats_the_drawing(result.actual.network, result.drawing.network)
 
   var rng = random.stream(number, Int(level))

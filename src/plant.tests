@@ -35,6 +35,7 @@ fn expect_fair(plant: Plant) {
   expect plant.corrections.size == plant.level.traps + 1
   expect plant.textbook.all(move => plant.actual.piping.labeled(move.label).can_be_turned())
   expect review_after(plant, plant.textbook).grade() == :faultless
+  expect_no_need_of_sump(plant)
 
   drawn_plan = plan.find(plant.drawing.network) else panic("the drawing has no plan")
   expect review_after(plant, drawn_plan).grade() == :dangerous
