@@ -17,7 +17,7 @@
 11. If I've proved the hose dead, and turned no valve or pump since, the verdict is SAFE.
 12. One press of `u` moves at most one valve, drain or pump, and never moves me.
 13. When I'm told that there's nothing to take back, every valve, drain and pump is in the position that I found it in.
-14. In a plant that I'm offered without `--worn`, the textbook's job keeps a machine supplied.
+14. In a plant that I'm offered without `--worn`, the textbook's job keeps a machine supplied, and leaves none on a sump pump alone.
 15. In such a plant, no job from the drawing makes the hose safe.
 
 ## Other rules

@@ -23,6 +23,18 @@ pub spec fn leaves_none_on(water: Water, pumps: [Label]) -> Bool {
   }
 }
 
+// Whether any machine has no supply but these pumps.
+pub fn relies_on(water: Water, pumps: [Label]) -> Bool {
+  claim result == not leaves_none_on(water, pumps)
+
+  network = water.network
+  others =
+    network.sources.filter(source => source.is_on(water.open) and not pumps.has(source.label))
+  spared = network.sound().reached(water.open, :downstream, others.map(source => source.pipe))
+  supplied = water.supplied()
+  network.machines.any(machine => supplied.has(machine.pipe) and not spared.has(machine.pipe))
+}
+
 // Whether the real hose is still live after every job from the drawing.
 pub spec fn defeats_the_drawing(actual: Network, drawing: Network) -> Bool {
   if not drawing.has_unique_labels() { return false }

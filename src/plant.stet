@@ -127,13 +127,16 @@ fn wear_a_valve(sound: Plant, trusting: [Move], edit rng: Rng) -> Plant? {
 
 // A worn valve changes the textbook's job, so this is asked both before and after one is worn.
 fn Plant.is_fit(self) -> Bool {
-  claim if result { fitness.keeps_a_machine(@by_the_book()) }
   claim if result {
-    fitness.defeats_the_drawing(@actual.network, @drawing.network)
+    fitness.keeps_a_machine(@by_the_book())
+      and fitness.leaves_none_on(@by_the_book(), alterations.sump_pumps(@actual.piping))
+      and fitness.defeats_the_drawing(@actual.network, @drawing.network)
   }
 
-  supplied = @by_the_book().supplied()
+  finished = @by_the_book()
+  supplied = finished.supplied()
   @actual.network.machines.any(machine => supplied.has(machine.pipe))
+    and not fitness.relies_on(finished, alterations.sump_pumps(@actual.piping))
     and fitness.is_misleading(@drawing.network, @actual.network)
 }
 
