@@ -130,6 +130,46 @@ test "a valve that's shut only to stop a drain gushing is unnecessary" {
     """)
 }
 
+test "she's warned of a drain that putting things back would set gushing" {
+  expect report_after("V4 V8 D2 V1 P1 D1", tagged: "V4 V8").starts_with("""
+    Shut off unnecessarily:
+    Valve V1 in the old scullery
+    Well pump P1 in the store
+    If you put any of that back:
+    Drain D2 in the meter room would gush, so shut it first.
+    Left without water unnecessarily:
+    """)
+
+  expect report_after("V4 V8 D2 V1 P1 D1 D2 V1 P1", tagged: "V4 V8", seen: "D1") == ""
+}
+
+test "a failed job is warned of what would gush once she had finished it" {
+  report = report_after("V5 V4 V8 V1 P1 D2")
+  expect report.starts_with("From the hose to trapped pressure:")
+  expect report.contains("""
+    Shut off unnecessarily:
+    Valve V1 in the old scullery
+    Well pump P1 in the store
+    If you put any of that back:
+    Drain D2 in the meter room would gush, so shut it first.
+    Left without water unnecessarily:
+    """)
+
+  expect steps_after("V5 V4 V8 V1 P1 D2") == "Open drain D1 in the valve pit"
+}
+
+test "a drain that's gushing already gets no warning" {
+  expect report_after("V4 V8 D2 P1 D1", tagged: "V4 V8") == """
+    Shut off unnecessarily:
+    Well pump P1 in the store
+    Left gushing:
+    Drain D2 in the meter room
+    """
+
+  // The steps shut this one.
+  expect not report_after("V4 D2 P1").contains("If you put any of that back")
+}
+
 test "a pump that the job needed for a while isn't listed, though she could have restarted it" {
   expect report_after("P1 V1 D1 D1 V4 V8 V1", tagged: "V4 V8", seen: "G2") == ""
 }
