@@ -198,7 +198,58 @@ test "putting back what's called unnecessary leaves the hose safe, unless the re
       if now.is_dangerous() { was_pressurized = true }
     }
 
-    expect was_pressurized != desk.lines_under("If you put any of that back").is_empty()
+    expect was_pressurized == desk.warns_of_pressure()
+  })
+}
+
+fn Desk.warns_of_pressure(self) -> Bool {
+  @lines_under("If you put any of that back").any(line => line.starts_with("Trapped pressure"))
+}
+
+// The line on trapped pressure comes first, and all the others name a drain.
+fn Desk.drains_warned_of(self) -> List<Text> {
+  lines = @lines_under("If you put any of that back")
+  lines[if @warns_of_pressure() { 1 } else { 0 }..].map(line => {
+    phrase = line.strip_suffix(" would gush, so shut it first.") else panic("{line} is no warning")
+    @look_up(phrase).label
+  })
+}
+
+// Does the steps, and puts back what's listed one by one. She shuts the drains first, if she heeds
+// what it says of them. Returns how things stand before she puts anything back, and after each.
+fn Desk.put_back(self, heeds_drains: Bool) -> List<Declaration> {
+  var now = @declaration
+  steps = @lines_under("To make it safe").map(line => @read_step(line).1.label)
+  drains = if heeds_drains { @listed("Left gushing") + @drains_warned_of() } else { [] }
+  for label in steps + drains { turn(edit now.app, label) }
+
+  var stages: List<Declaration> = [declare(now.app, [])]
+  for label in @listed("Shut off unnecessarily") {
+    // A step may have put it back already.
+    if steps.has(label) { continue }
+    turn(edit now.app, label)
+    stages.push(declare(now.app, []))
+  }
+
+  stages
+}
+
+test "doing all that the report says and putting things back sets no drain gushing" {
+  set_time_limit(120s)
+  for_each_report(desk => {
+    for stage in desk.put_back(heeds_drains: true) {
+      expect stage.map.gushing_drains().is_empty()
+      expect desk.warns_of_pressure() or stage.review.grade() != :dangerous
+    }
+  })
+}
+
+test "she's warned of just the drains that putting everything back starts gushing" {
+  set_time_limit(120s)
+  for_each_report(desk => {
+    gushing = desk.put_back(heeds_drains: false).map(stage => labels_of(stage.map.gushing_drains()))
+    started = gushing[gushing.size - 1].filter(drain => not gushing[0].has(drain))
+    expect desk.drains_warned_of() == started
   })
 }
 
