@@ -19,6 +19,7 @@
 13. When I'm told that there's nothing to take back, every valve, drain and pump is in the position that I found it in.
 14. In a plant that I'm offered without `--worn`, the textbook's job keeps a machine supplied, and leaves none on a sump pump alone.
 15. In such a plant, no job from the drawing makes the hose safe.
+16. If I finish the job, shut the drains that the report warns of or lists as gushing, and put back any of what it calls unnecessary, no drain gushes.
 
 ## Other rules
 - A pipe is at 6 bar or at none. Every valve holds, unless it's the plant's one worn valve.
@@ -36,6 +37,7 @@
 - A valve that's shut only to stop a drain gushing is unnecessary.
 - Only what's still shut at the declaration can be called unnecessary. If either of two would have done, only one is listed.
 - A valve that she needn't have shut is listed even if it now holds back trapped pressure. The report then warns her to drain the hose again if she puts it back. The warning is cautious, and now and then that pressure would only have run out of a drain.
+- Under "If you put any of that back", after any line on trapped pressure, each open drain that isn't gushing, and would be if she put back all that's listed, has a line like "Drain D2 in the meter room would gush, so shut it first." They're in order of number, with "(not drawn)" after the room as elsewhere. A failed job is judged as if she had done "To make it safe". The warning isn't a fault in the work.
 - A machine is listed as dry unnecessarily only if shutting the sound valves nearest to the hose would have kept it supplied. She isn't expected to open a shut cross-tie to keep a machine supplied.
 - A tag is needed on each valve or pump that would by itself let pressure or a trickle into the hose again, even a valve that was found shut. Tags are judged only once the hose is safe, and a missing one is a fault in the work, not a failure.
 - She sees the room that she's in, and remembers those that she has visited.

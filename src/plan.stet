@@ -53,6 +53,22 @@ pub spec fn can_be_reopened(start: Water, moves: [Move], labels: [Label]) -> Boo
   }
 }
 
+// Whether opening or starting any of `labels`, and shutting anything, can start only these drains
+// gushing.
+pub spec fn can_start_only(water: Water, labels: [Label], drains: [Label]) -> Bool {
+  every later: Water, drain: Label {
+    if is_reopened(water, labels, later) and later.is_gushing(drain) {
+      water.is_gushing(drain) or drains.has(drain)
+    }
+  }
+}
+
+// Whether `later` is the same plant, with nothing else open but some of `labels`.
+pub spec fn is_reopened(water: Water, labels: [Label], later: Water) -> Bool {
+  identical(later.network, water.network)
+    and every label in later.open { water.open.has(label) or labels.has(label) }
+}
+
 // Returns moves that make the hose safe whatever was done before them, so some may change nothing.
 // They take water only from machines that would lose it whichever valves were shut, and never open
 // a cross-tie to save one. Returns none if the nearest route to each drain would cost more machines
@@ -258,6 +274,25 @@ fn stays_safe(water: Water, labels: [Label]) -> Bool {
   }
 
   true
+}
+
+// The drains that aren't gushing now, and would be if all of these were opened or started.
+pub fn would_gush(water: Water, labels: [Label]) -> List<Label> {
+  claim can_start_only(water, labels, result)
+
+  reopened = water.after(labels.map(label => Move.open(label)))
+  prove every label: Label {
+    if water.open.has(label) or labels.has(label) { reopened.open.has(label) }
+  }
+
+  prove every later: Water, drain: Label {
+    if is_reopened(water, labels, later) and later.is_gushing(drain) { reopened.is_gushing(drain) }
+  } by {
+    routes_carry_over(water.network.sound(), later.open, reopened.open)
+  }
+
+  already = water.gushing_drains()
+  reopened.gushing_drains().filter(drain => not already.has(drain))
 }
 
 fn is_safe_without(start: Water, moves: [Move], labels: [Label]) -> Bool {

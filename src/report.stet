@@ -34,11 +34,7 @@ pub fn sections(plant: Plant, water: Water, review: Review) -> List<Section> {
   routes = review.hazards.map(hazard => explain(plant, water, hazard))
   remarks: List<Section> = [
     listing(plant, "Shut off unnecessarily", review.needlessly_shut),
-    advice(
-      review.warns_of_pressure,
-      "If you put any of that back",
-      "Trapped pressure could get into the hose, so drain it again afterward.",
-    ),
+    Section { heading: "If you put any of that back", lines: warnings(plant, review) },
     listing(plant, "Left without water unnecessarily", review.needlessly_dry),
     listing(plant, "Not tagged, though turning it would pressurize the hose", review.untagged),
     listing(plant, "Left gushing", review.left_gushing),
@@ -55,6 +51,14 @@ pub fn sections(plant: Plant, water: Water, review: Review) -> List<Section> {
   ]
 
   routes + remarks.filter(section => not section.lines.is_empty())
+}
+
+fn warnings(plant: Plant, review: Review) -> List<Text> {
+  drains = review.would_gush.map(
+    drain => "{capitalized(locate(plant, drain))} would gush, so shut it first."
+  )
+  if not review.warns_of_pressure { return drains }
+  ["Trapped pressure could get into the hose, so drain it again afterward."] + drains
 }
 
 fn wear(plant: Plant) -> List<Text> {

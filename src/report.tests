@@ -158,6 +158,24 @@ test "a failed job is warned of what would gush once she had finished it" {
   expect steps_after("V5 V4 V8 V1 P1 D2") == "Open drain D1 in the valve pit"
 }
 
+test "the warning of a drain comes after that of trapped pressure" {
+  expect report_after("V7 V8 V4 V9 D1 D2 D2 D3", 63).contains("""
+    If you put any of that back:
+    Trapped pressure could get into the hose, so drain it again afterward.
+    Drain D3 in the workshop would gush, so shut it first.
+    """)
+}
+
+// A drain that has been added is nearly always the hose's own, so no simple job shows this.
+test "each drain that would gush has a line, which says if it isn't drawn" {
+  plant = Plant.generate(:apprentice, 5)
+  review = Review.of(Job.new(plant.actual.network), plant.textbook)
+  expect warnings(plant, Review { ..review, would_gush: ["D2", "D3"] }) == [
+    "Drain D2 in the meter room would gush, so shut it first.",
+    "Drain D3 in the boiler room (not drawn) would gush, so shut it first.",
+  ]
+}
+
 test "a drain that's gushing already gets no warning" {
   expect report_after("V4 V8 D2 P1 D1", tagged: "V4 V8") == """
     Shut off unnecessarily:

@@ -6,7 +6,8 @@ import ./plan
 import ./reason { Reason }
 import ./verdict { Hazard }
 import ./water {
-  Move, Water, adds_no_pressure, dry_alike, is_fed, is_supplied, replays_join, replays_start_alike,
+  Move, Water, adds_no_pressure, supplied_alike, is_fed, is_supplied, replays_join,
+  replays_start_alike,
 }
 
 pub data Review {
@@ -21,6 +22,8 @@ pub data Review {
   needlessly_shut: List<Label>,
   // Whether putting those back, once the hose is safe, could let trapped pressure into it.
   warns_of_pressure: Bool,
+  // Open drains that putting those back, once the hose is safe, would start gushing.
+  would_gush: List<Label>,
   // Machines that have lost their water, and that the textbook plan keeps supplied.
   needlessly_dry: List<Label>,
   // Valves and pumps with no tag, any one of which would make the hose live again.
@@ -84,6 +87,15 @@ pub fn Review.of(job: Job, textbook: [Move]) -> Review {
     }
   }
 
+  // Once she has finished the job, and whichever of those she puts back, no drain can gush but one
+  // that she's told of.
+  claim every later: Water, drain: Label {
+    if plan.is_reopened(job.water.after(result.still_to_do), result.needlessly_shut, later)
+        and later.is_gushing(drain) {
+      result.left_gushing.has(drain) or result.would_gush.has(drain)
+    }
+  }
+
   // A machine is listed just if it's dry, and the textbook's safe job would have kept it supplied.
   claim every usual: Water, best: Water {
     if is_start_of(job, usual) and usual.leads_to(textbook, best) {
@@ -143,12 +155,19 @@ pub fn Review.of(job: Job, textbook: [Move]) -> Review {
       every label: Label { best.is_dry(label) == by_the_book.is_dry(label) }
     }
   } by {
-    dry_alike(by_the_book, best)
+    supplied_alike(by_the_book, best)
   }
 
   unavoidable = by_the_book.dry_machines()
   needless = needlessly_shut(start, job, textbook, still_to_do, excuses.of(job.water.network))
   hazards = all_hazards(job.water, still_to_do)
+  finished = job.water.after(still_to_do)
+  prove if still_to_do.is_empty() {
+    every drain: Label { finished.is_gushing(drain) == job.water.is_gushing(drain) }
+  } by {
+    supplied_alike(job.water, finished)
+  }
+
   Review {
     hazards,
     hose_has_pressure: job.water.pressurized.has(job.water.network.hose),
@@ -156,6 +175,7 @@ pub fn Review.of(job: Job, textbook: [Move]) -> Review {
     reasons: reasons_for(job.water, still_to_do, hazards),
     needlessly_shut: needless,
     warns_of_pressure: not plan.is_safe_to_reopen(job.water, still_to_do, needless),
+    would_gush: plan.would_gush(finished, needless),
     needlessly_dry: job.water.dry_machines().filter(machine => not unavoidable.has(machine)),
     untagged: untagged(job),
     left_gushing: if job.water.is_hose_safe() { job.water.gushing_drains() } else { [] },

@@ -58,6 +58,16 @@ test "one needless valve is a fault, even if it starves nothing" {
   expect review.needlessly_shut == ["V9"] and review.grade() == :untidy
 }
 
+test "the open drains that putting things back would start gushing are in order of number" {
+  var network = two_source_line()
+  for (label, pipe) in [("D10", 1), ("D3", 4), ("D4", 0), ("D5", 1)] {
+    network.drains.push(Outlet { label, pipe })
+  }
+
+  review = review_of("-V1 -P1 -V2 -V3 +D10 +D4 +D3 +D2", "", network)
+  expect review.would_gush == ["D3", "D10"] and review.left_gushing == ["D4"]
+}
+
 test "a far valve that does the job isn't needless, but the machine that it starves is listed" {
   review = review_of("-V1 -V3 +D2", "V1 V3")
   expect review.grade() == :untidy
@@ -200,6 +210,20 @@ test "the job is safe without all that's called needless, and needs the rest" (t
     if job.water.open.has(label) or review.needlessly_shut.has(label) { continue }
     if excuses.of(network).has(label) { continue }
     expect not job_after(network, kept.filter(move => move.label != label)).water.is_hose_safe()
+  }
+}
+
+test "shutting the drains that she's warned of spoils nothing" (tangle: Tangle) {
+  network = tangle.network()
+  textbook = plan.find(network) else return
+  job = job_after(network, tangle.moves())
+  review = Review.of(job, textbook)
+  shutting = (review.left_gushing + review.would_gush).map(drain => Move.shut(drain))
+  var water = job.water.after(review.still_to_do + shutting)
+  for label in review.needlessly_shut {
+    water.apply(Move.open(label))
+    expect water.gushing_drains().is_empty()
+    expect review.warns_of_pressure or water.is_hose_safe()
   }
 }
 

@@ -114,10 +114,11 @@ proof fn starts_agree() {
   }
 }
 
-pub proof fn dry_alike(water: Water, other: Water) {
+pub proof fn supplied_alike(water: Water, other: Water) {
   require other.is_like(water)
 
   claim every label: Label { other.is_dry(label) == water.is_dry(label) }
+  claim every label: Label { other.is_gushing(label) == water.is_gushing(label) }
 
   lineups_agree(water.network, water.open, other.open)
 }
