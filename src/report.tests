@@ -58,7 +58,7 @@ test "shutting off the sources is safe and wasteful" {
     Laundry E1 in the store
     Canteen supply E2 in the meter room
     Compressor cooler E3 in the meter room (not drawn)
-    Not tagged, though turning it would pressurize the hose:
+    Not tagged, though turning it would let water into the hose:
     Valve V1 in the old scullery
     """
 }
@@ -93,7 +93,7 @@ test "she isn't told to finish the job by cutting off machines that still have w
 
 test "a drain that's left gushing is listed after the missing tags" {
   expect report_after("V4 V8 D1 D2", tagged: "V4") == """
-    Not tagged, though turning it would pressurize the hose:
+    Not tagged, though turning it would let water into the hose:
     Valve V8 in the valve pit (not drawn)
     Left gushing:
     Drain D2 in the meter room

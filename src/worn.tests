@@ -103,6 +103,17 @@ test "a gauge proves nothing while the drain is open, and the dry drain does" {
   expect player.hear_verdict().starts_with("{report.headline(:faultless)} What the drawing")
 }
 
+test "a missing tag would let water in, though the gauge may stay at zero" {
+  var player = Player.with_worn("V4")
+  player.work("V4 V8 V2 V3 D1", " ")
+  expect player.hear_verdict().contains(
+    "Not tagged, though turning it would let water into the hose Valve V2 in the filter gallery Valve V3 in the store What"
+  )
+
+  player.work("V3", " ")
+  expect player.walk_to("G2").contains("reads 0.0 bar")
+}
+
 test "a worn one-way valve has to be backed up" {
   var player = Player.with_worn("C2")
   player.work("V4 V8 D1", " ")
