@@ -271,6 +271,21 @@ test "each list of faults names what the review found, and where it is" {
   })
 }
 
+test "turning what has no tag does to the hose what the report says that it would" {
+  set_time_limit(120s)
+  for_each_report(desk => {
+    section =
+      desk.sections.first_where(section => section.heading.starts_with("Not tagged")) else return
+    for label in desk.listed("Not tagged") {
+      var app = desk.declaration.app
+      turn(edit app, label)
+      now = declare(app, desk.declaration.pressurized)
+      expect now.is_dangerous()
+      if section.heading.contains("pressur") { expect now.pressurized.has(now.map.hose()) }
+    }
+  })
+}
+
 test "a safe job is told of the drains that are gushing on the map, and a failed job of none" {
   set_time_limit(120s)
   for_each_report(desk => {
