@@ -39,7 +39,7 @@
 - A valve that she needn't have shut is listed even if it now holds back trapped pressure. The report then warns her to drain the hose again if she puts it back. The warning is cautious, and now and then that pressure would only have run out of a drain.
 - Under "If you put any of that back", after any line on trapped pressure, each open drain that isn't gushing, and would be if she put back all that's listed, has a line like "Drain D2 in the meter room would gush, so shut it first." They're in order of number, with "(not drawn)" after the room as elsewhere. A failed job is judged as if she had done "To make it safe". The warning isn't a fault in the work.
 - A machine is listed as dry unnecessarily only if shutting the sound valves nearest to the hose would have kept it supplied. She isn't expected to open a shut cross-tie to keep a machine supplied.
-- A tag is needed on each valve or pump that would by itself let pressure or a trickle into the hose again, even a valve that was found shut. Tags are judged only once the hose is safe, and a missing one is a fault in the work, not a failure.
+- A tag is needed on each valve or pump that would by itself let pressure or a trickle into the hose again, even a valve that was found shut. Tags are judged only once the hose is safe, and a missing one is a fault in the work, not a failure. The heading is always "Not tagged, though turning it would let water into the hose".
 - She sees the room that she's in, and remembers those that she has visited.
 - She can go back to work after a failure, and a later report counts her dangerous calls. Declaring again isn't another unless she has turned something since, even if she turned it back or took the turn back. Taking a turn back is itself turning. Walking, chalking, tagging and a turn that a tag refuses aren't turning. A restart clears the count. Nothing is saved.
 - A level's plant has one, two or three dangerous alterations, and one added machine. The kinds are a bypass with a hand valve, a bypass with a one-way valve, a sump pump, a valve that was removed, and a one-way valve in front of the drain.

@@ -36,7 +36,7 @@ pub fn sections(plant: Plant, water: Water, review: Review) -> List<Section> {
     listing(plant, "Shut off unnecessarily", review.needlessly_shut),
     Section { heading: "If you put any of that back", lines: warnings(plant, review) },
     listing(plant, "Left without water unnecessarily", review.needlessly_dry),
-    listing(plant, "Not tagged, though turning it would pressurize the hose", review.untagged),
+    listing(plant, "Not tagged, though turning it would let water into the hose", review.untagged),
     listing(plant, "Left gushing", review.left_gushing),
     advice(
       review.lacks_proof,

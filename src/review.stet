@@ -129,7 +129,7 @@ pub fn Review.of(job: Job, textbook: [Move]) -> Review {
   claim result.lacks_proof == (result.hazards.is_empty() and not job.is_proved_dead)
   claim if result.grade() is :faultless { job.is_proved_dead }
 
-  // After a faultless job, nobody can pressurize the hose by turning one thing that has no tag.
+  // After a faultless job, nobody can let water into the hose by turning one thing that has no tag.
   claim every move: Move, later: Water {
     if result.grade() is :faultless
         and not job.tags.has(move.label)
@@ -323,10 +323,10 @@ fn untagged(job: Job) -> List<Label> {
 
   network = job.water.network
   labels = network.links.map(link => link.label) + network.sources.map(source => source.label)
-  labels.filter(label => not job.tags.has(label) and would_pressurize(job.water, label))
+  labels.filter(label => not job.tags.has(label) and would_let_water_in(job.water, label))
 }
 
-fn would_pressurize(water: Water, label: Label) -> Bool {
+fn would_let_water_in(water: Water, label: Label) -> Bool {
   claim if not water.is_hose_live() { result == needs_tag(water, label) }
 
   not water.after([Move.open(label)]).is_hose_safe()
