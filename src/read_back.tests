@@ -280,8 +280,10 @@ test "turning what has no tag does to the hose what the report says that it woul
       var app = desk.declaration.app
       turn(edit app, label)
       now = declare(app, desk.declaration.pressurized)
-      expect now.is_dangerous()
-      if section.heading.contains("pressur") { expect now.pressurized.has(now.map.hose()) }
+
+      // A trickle is water, but needn't bring any pressure.
+      promises_pressure = section.heading.contains("pressur")
+      expect now.is_dangerous() and (now.pressurized.has(now.map.hose()) or not promises_pressure)
     }
   })
 }
