@@ -64,7 +64,6 @@ proof fn stays_live(start: Water, shutting: [Move], draining: [Move], moves: [Mo
   prove every earlier: Water, end: Water {
     if start.leads_to(rest, earlier) and end.follows(earlier, last) { end.is_hose_live() }
   } by {
-    prove can_line_up(start.open, shutting, draining, end.open)
     joins_its_ends(network, end.open, :downstream, Trail { pipes: [network.hose] })
     if last.opens {
       routes_carry_over(network, earlier.open, end.open)
