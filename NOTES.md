@@ -1,7 +1,7 @@
 # Notes
 
 ## Open questions
-1. Should `u` take back the turn of something that she has tagged since? The ticket makes no exception, and says that her tags stay as they are, but rule 7 says that nothing tagged moves. Today rule 7 wins, so she has to walk back and take the tag off first.
+None.
 
 ## Rules that must always hold
 1. I'm never told that the hose is safe while water from a source can reach it, even as a trickle.
@@ -65,7 +65,7 @@
 - She proves it by standing, even in passing, at an open, dry drain that the hose can empty through, or at a gauge on the hose's own pipe that reads 0.0 while the hose has no open drain to empty through. Nothing tells her beforehand that it has counted.
 - The hose can empty through a trickling drain, but not through a gushing one, so a gushing drain doesn't stop the gauge from counting.
 - "To make it safe" doesn't include the proof.
-- A safe job without that lists "Not proved dead", after "Left gushing". That's a fault in the work, and not a dangerous call. A failed job doesn't list it.
+- A safe job without that lists "Not proved dead", after "Left gushing", and names no drain. That's a fault in the work, and not a dangerous call. A failed job doesn't list it.
 - The work order warns of worn valves, and asks for the proof.
 
 ### Taking back a turn
@@ -73,6 +73,6 @@
 - The notice is like "Taken back: valve V6 is open again." A valve or a drain is "open" or "shut", and a pump is "running" or "stopped". With no turn left, it's "There's nothing to take back."
 - Each press takes back the turn before, as far as the start of the job, even past a declaration. A turn is taken back only once, there's no redo, and a new turn goes on top of those that are left. A restart or another plant begins with none.
 - Her walking, her chalk, her tags and her dangerous calls aren't taken back.
-- If what she last turned has a tag on it, nothing moves, and the notice is like "The tag on valve V4 says DO NOT OPERATE. Take it off first, with t." That turn is still the next to be taken back, and `u` doesn't skip to an earlier one.
+- If what she last turned has a tag on it, the tag wins and nothing moves. The notice is like "The tag on valve V4 says DO NOT OPERATE. Take it off first, with t." That turn is still the next to be taken back, and `u` doesn't skip to an earlier one.
 - The water does just what it would if she had turned the thing back by hand. Pressure that she has drained doesn't return, and pressure that she has let in stays until it's drained.
 - Taking back the turn of a valve or a pump undoes her proof that the hose is dead, and never restores an earlier one. She sees the drain or gauge that she's standing at afterward, which may be proof, but not a drain that `u` opens somewhere else.

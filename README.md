@@ -1,6 +1,6 @@
 # Walking Down the Pipes
 
-A maintenance trainer for the terminal. A hose has to come off somewhere in a generated pump house. Cut it off from every source, drain it, tag your valves and prove it dead, and leave the rest of the plant running, with no drain gushing. You have a drawing, but the plant has been altered since, and trusting the drawing leaves the hose under pressure. About half of the mechanic's and master's plants also have a worn valve that passes a trickle, so a gauge at zero can fool you. To prove the hose dead after your last valve or pump, stand at an open drain that the hose can empty through, and see that it's dry. A gauge at zero on the hose's own pipe also counts, but only while the hose can't empty through any drain, even a trickling one.
+A maintenance trainer for the terminal. A hose has to come off somewhere in a generated pump house. Cut it off from every source, drain it, tag your valves and prove it dead, and leave the rest of the plant running, with no drain gushing. You have a drawing, but the plant has been altered since, so shutting the valves that it shows nearest to the hose and opening its drains won't make the hose safe. A job that shuts farther valves may work without your finding an alteration. A little under half of the mechanic's and master's plants also have a worn valve that passes a trickle, so a gauge at zero can fool you. To prove the hose dead after your last valve or pump, stand at an open drain that the hose can empty through, and see that it's dry. A gauge at zero on the hose's own pipe also counts, but only while the hose can't empty through any drain, even a trickling one.
 
     ▒▒▒▒▒▒▒▒▒▒▒▒▒▒▒▒▒▒▒▒▒▒▒▒▒▒▒▒▒▒▒▒▒▒▒▒▒▒▒▒▒▒▒▒▒▒▒▒▒
     ▒            E2  V7     ▒                       ▒
@@ -12,7 +12,7 @@ A maintenance trainer for the terminal. A hose has to come off somewhere in a ge
     ▒                   │   ▒                       ▒
     ▒▒▒▒▒▒▒▒▒▒▒   ▒▒▒▒▒▒│▒▒▒▒▒▒▒▒▒▒▒▒▒▒▒▒▒▒▒▒▒▒▒▒▒▒▒▒
 
-When you declare the hose ready, you see the real plant with the remaining routes for pressure, and a report that lists those routes pipe by pipe, along with whatever you shut off unnecessarily. After a failure it gives the steps that would make the hose safe, and says why you have to shut anything that's on none of the routes. After a safe job it lists any missing tags and gushing drains, and says if you didn't prove the hose dead.
+When you declare the hose ready, you see the real plant with the remaining routes for pressure, and a report that lists those routes pipe by pipe, along with whatever you shut off unnecessarily, and any drain to shut before you put that back. After a failure it gives the steps that would make the hose safe, and says why you have to shut anything that's on none of the routes. After a safe job it lists any missing tags and gushing drains, and says if you didn't prove the hose dead.
 
 ## Running it
 
@@ -21,7 +21,7 @@ When you declare the hose ready, you see the real plant with the remaining route
     tmp/main 7 --level master     # plant 7 at the hardest level
     tmp/main 0 --worn V4          # plant 0 with V4 worn, or --worn none
 
-The levels are `apprentice`, `mechanic` and `master`. `--worn` needs a plant's number, and holds for that plant alone. It's refused if the textbook then has no way to do the job without a fault. It's laid out for a UTF-8 terminal of at least 80 by 24, and the larger plants scroll.
+The levels are `apprentice`, `mechanic` and `master`. `--worn` needs a plant's number, and holds for that plant alone. It's refused if the textbook then has no way to do the job without a fault. Otherwise the choice is yours, even if it leaves every machine dry or lets a job from the drawing work. The screen is laid out for a UTF-8 terminal of at least 80 by 24, and the larger plants scroll.
 
 | Key | What it does |
 |-|-|
@@ -68,7 +68,8 @@ The rules share two gaps:
 - Some valves and pumps are excused, and never called unnecessary: the worn valve, whatever the textbook would shut if that valve were sound, and the hand valves on a pipe that the hose's own pipe feeds through a one-way valve.
 - Whatever else you found open and left shut was needed, once the listed ones are left alone. It may have been needed only for a while, or only for your way of doing the job, so an empty list doesn't mean that you shut off the least that you could.
 - After a safe job, you could put back everything that's called unnecessary, and no source would reach the hose.
-- Unless you're warned of trapped pressure, you can finish the job and then put back any of those, in any order, and the hose stays safe. A drain that you left open elsewhere may start gushing, though.
+- Unless you're warned of trapped pressure, you can finish the job and then put back any of those, in any order, and the hose stays safe.
+- If you finish the job, shut the drains that you're warned of or that are listed as left gushing, and put back any of those valves and pumps, no drain gushes.
 - A machine is listed as left without water just if it has lost its supply, and the textbook's job would have kept it supplied.
 - After a safe job, a shut valve or a stopped pump is listed as not tagged just if it has no tag, and turning it alone would let pressure or a trickle into the hose. After a faultless job, turning any one thing that has no tag leaves the hose safe.
 - After a safe job, just the open drains that a source supplies are listed as left gushing, and after a failed job none is. A job is never faultless while a drain is gushing.
@@ -78,9 +79,13 @@ The proofs are about calls that return, and don't rule out a crash or an endless
 
 ## What's checked as it runs
 - A plant is offered only if a textbook job has been found for it.
-- It's also offered only if the textbook job for its drawing leaves the real hose unsafe, even with all of the drawing's drains open. Other jobs that look right on the drawing aren't checked, and some of them work (see REVIEWS.md). `--worn` doesn't repeat this check.
+- Each plant is checked for these, both before and after a valve is worn. It's proved that they hold of every plant that's generated, but `--worn` doesn't repeat the checks.
+  - The textbook's job keeps at least one machine supplied.
+  - It leaves no machine supplied only by a sump pump. Telling which pumps those are is only tested.
+  - No *job from the drawing* makes the real hose safe. That's one that shuts some or all of what the textbook would shut on the drawing, in any order, and then opens any of the drawing's drains. Other jobs that look right on the drawing may work.
 - A valve is worn only if the textbook's job has then been done on that plant, and judged faultless.
 - No valve has the label of another valve, a source or a drain, and no source has a drain's. The proof that the textbook plan works depends on that.
+- No drain is open at the start, and no drawn drain has the label of a real valve or pump. The proof about jobs from the drawing depends on that.
 
 ## What's only tested
 - That the network is the one on the screen. On plants of each level, a test traces the characters of the verdict's map after every move, and works out the pressure from those and the report's word on which valve is worn. It compares each pipe's extent and pressure, the gauges, drains and machines, the worn valve's hiss, which sources are blamed, each pipe of each route, and the lines that are drawn heavy.
@@ -93,6 +98,7 @@ The proofs are about calls that return, and don't rule out a crash or an endless
 - That declaring again counts as another dangerous call just if you've turned something since, or taken a turn back.
 - That doing as "To make it safe" says never gets another machine or valve listed as shut off or dry unnecessarily.
 - That the warning of trapped pressure isn't given for nothing, in some sample jobs. It can be in others.
+- That you're warned of a drain only if it would start gushing, and in order of number. That shutting those drains doesn't let trapped pressure into the hose without a warning.
 - That no other choice of valves to shut leaves fewer machines dry than the textbook's. Opening a cross-tie that's usually shut sometimes does.
 - Which of two valves in a row is blamed.
 - That each room can be walked to, and that generated plants can be finished without a fault. The generator retries until it succeeds, which can take a second or so for a master's plant.

@@ -38,3 +38,6 @@ I saw each of these in the built program. None breaks a rule in SPEC.md, README.
 - Whether rule 5 can clash with proving the hose dead, where she drains the whole plant first and is then blamed for a textbook valve that only keeps its drain dry. I found no such case in those plants, or with each valve worn in turn on 3,500. The nearest was master's 9981, which is graded faultless.
 - Whether a later alteration can make a removed valve harmless. It didn't in about 3,100 plants.
 - Declaring after 2,000 turns in a master's plant, which was answered at once; the report's scrolling after switching pages and plants; `+` and `-`; Ctrl-Z and `fg`; Esc run together with another key; no color; and no terminal. The only oddity was that tmux's keypad Enter (`KPEnter`) didn't declare, where its main Enter did.
+
+## 2027-01-08, the owner's answers
+The bug and questions 3, 6, 7 and 8 are fixed. Questions 1, 2, 4 and 5 stay as they are, and a tag wins over `u`. NOTES.md has the rules. Apprentice 13, 55 and 5698 are now other plants, and mechanic's 3 has no worn valve.
