@@ -40,7 +40,7 @@ pub fn Plant.generate(level: Level, number: u32) -> Plant {
   // No machine is expected to live on sump water.
   claim fitness.leaves_none_on(result.by_the_book(), alterations.sump_pumps(result.actual.piping))
 
-  // Trusting the drawing never works.
+  // No job from the drawing makes the hose safe.
   claim fitness.defeats_the_drawing(result.actual.network, result.drawing.network)
 
   var rng = random.stream(number, Int(level))

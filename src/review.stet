@@ -6,8 +6,8 @@ import ./plan
 import ./reason { Reason }
 import ./verdict { Hazard }
 import ./water {
-  Move, Water, adds_no_pressure, supplied_alike, is_fed, is_supplied, replays_join,
-  replays_start_alike,
+  Move, Water, adds_no_pressure, is_fed, is_supplied, replays_join, replays_start_alike,
+  supplied_alike,
 }
 
 pub data Review {
