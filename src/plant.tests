@@ -208,3 +208,33 @@ test "a number always gives the same plant" {
   expect Plant.generate(:apprentice, 7).actual.piping == first
   expect Plant.generate(:apprentice, 8).actual.piping != first
 }
+
+test "a number always gives the same worn valve" {
+  set_time_limit(120s)
+  (level, worn) = each(
+    (Level.mechanic, "none C1 V5 none none C2 V9 none none none"),
+    (Level.master, "V2 C2 V7 none none V2 none none none V3"),
+  )
+  for number, label in worn.words().list() {
+    expect (Plant.generate(level, u32(number)).actual.network.worn?.label else "none") == label
+  }
+}
+
+test "the last number gives the same job as ever, at each level" {
+  (level, labels) = each(
+    (Level.apprentice, "V4 V5 D4"),
+    (Level.mechanic, "V2 V3 V4 V10 D2"),
+    (Level.master, "P2 V1 V2 D2"),
+  )
+  steps = review_of(Plant.generate(level, u32.max_value()), "").still_to_do
+  expect steps.map(move => move.label).join(" ") == labels
+}
+
+// An earlier try at plant 1 is unfit only because the textbook's job leaves too many machines dry,
+// and one at plant 26 only because a machine is dry from the start.
+test "with no worn valve, every machine starts with water, and most keep it" {
+  plant = Plant.generate(:apprentice, each(1, 26))
+  network = plant.actual.network
+  expect Water.new(network).dry_machines().is_empty()
+  expect plant.by_the_book().dry_machines().size * 2 < network.machines.size
+}

@@ -206,6 +206,20 @@ test "a failed job's steps end by shutting a drain that would still be gushing" 
     """
 }
 
+test "the steps begin by starting a pump that she needn't have stopped" {
+  report = report_after("P1", 38)
+  expect report.contains("Shut off unnecessarily:\nWell pump P1 in the engine room\n")
+  dry = report.cut_text("Left without water unnecessarily:\n").1 else panic("nothing is dry")
+  expect dry.cut_text("To make it safe").0.contains(" E2 in the ")
+  expect steps_after("P1", 38) == """
+    Start well pump P1 in the engine room
+    Shut valve V1 in the annex
+    Shut valve V2 in the pump hall, or P1 will feed the hose
+    Shut valve V5 in the boiler room, or P1 will feed the hose
+    Open drain D1 in the boiler room
+    """
+}
+
 test "a gushing drain that the steps will run dry is left open" {
   expect steps_after("D1") == """
     Shut valve V4 in the filter gallery

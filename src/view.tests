@@ -83,6 +83,36 @@ test "a one-way valve can't be turned or tagged" {
   expect player.app.job.moves.is_empty() and player.app.job.tags.is_empty()
 }
 
+test "the town main can't be turned or tagged, and she's told so" {
+  var player = Player.new(0)
+  expect player.walk_to("M1").contains("Town main M1, on L1, is a source that can't be turned off.")
+  expect player.press(" ").contains("Only a hand valve, a drain or a pump can be turned.")
+  expect player.press("t").contains("Only a hand valve, a drain or a pump can be tagged.")
+}
+
+test "a pump can be stopped, tagged, untagged and started" {
+  var player = Player.new(0)
+  expect player.work("P1", " ").contains("The pump winds down.")
+  expect player.press("t").contains("You hang a tag on well pump P1.")
+  expect player.press("t").contains("You take the tag off well pump P1.")
+  expect player.press(" ").contains("The pump starts.")
+}
+
+test "at a valve, she chalks each of its pipes in turn and then neither" {
+  var player = Player.new(0)
+  expect player.work("V4", "c").contains("You chalk pipe L3.")
+  expect player.press("c").contains("You chalk pipe L6.")
+  expect player.press("c").contains("No pipe is chalked.")
+  expect player.press("\r").contains("Go back to the hose in the pump hall to declare it ready.")
+  expect player.press(" ").contains("You shut valve V4.")
+}
+
+test "she can tell a crossing from a tee by standing at it" {
+  var player = Player.new(0)
+  expect player.work("V8", "k").contains("A crossing, with no joint: L6.")
+  expect player.press("h").contains("A tee in pipe L6.")
+}
+
 test "chalk marks a pipe, and shows nothing of rooms that she hasn't seen" {
   var player = Player.new(0)
   screen = player.press("c")
@@ -332,6 +362,19 @@ test "after a verdict she can go on to another plant" {
   expect player.press(" \r+").contains("Pump house 1, mechanic")
   expect player.press(" \r").contains("q quit")
   expect player.press("-").contains("Pump house 2, apprentice")
+}
+
+test "a master can go to an easier plant, but there's no harder one" {
+  var player = Player.new(0, :master)
+  floor = player.press("")
+  expect player.press("\rr").contains("has to come off")
+  expect player.press("\x1b") == floor
+
+  verdict = player.press("\r")
+  expect verdict.contains("- easier") and not verdict.contains("+ harder")
+  expect player.press("+") == verdict
+  order = player.press("-")
+  expect order.contains("has to come off") and order.contains("Pump house 1, mechanic")
 }
 
 test "any keys can be pressed on a screen of any size" (choices: [u8; 30], columns: u8, rows: u8) {
