@@ -1,12 +1,74 @@
-// What a plant has to be like, worn valve and all, to be fit to offer her.
+// What a plant has to be like, worn valve and all, to be fit to offer her. The generator tries
+// again until these rules are met, so changing any of them gives some numbers another plant.
 part lemmas/fitness
 
-import ./network { Label, Lineup, Network, Pipe, Trail, joins_its_ends, routes_carry_over }
+import ./alterations { sump_pumps }
+import ./job { Job, Tagged }
+import ./network { Label, Lineup, Link, Network, Pipe, Trail, joins_its_ends, routes_carry_over }
 import ./plan
+import ./plant { Plant }
+import ./review { Review }
 import ./water { Move, Water, is_drained, is_fed, is_supplied }
+
+// There was room to build the plant, but it has no textbook job, or it isn't fit to offer.
+pub data Unfit {}
+
+// What's proved of a plant that's fit. `is_fit` asks a little more.
+pub spec fn is_fair(plant: Plant) -> Bool {
+  keeps_a_machine(plant.by_the_book())
+    and leaves_none_on(plant.by_the_book(), sump_pumps(plant.actual.piping))
+    and defeats_the_drawing(plant.actual.network, plant.drawing.network)
+}
+
+// A worn valve changes the textbook's job, so this is asked both before and after one is worn.
+pub fn is_fit(plant: Plant) -> Bool {
+  claim if result { is_fair(plant) }
+
+  finished = plant.by_the_book()
+  keeps_enough_machines(finished)
+    and starts_with_no_machine_dry(plant.actual.network)
+    and not relies_on(finished, sump_pumps(plant.actual.piping))
+    and is_misleading(plant.drawing.network, plant.actual.network)
+}
+
+// A valve is worn only if the sound plant's textbook job relies on it to hold.
+pub fn is_worth_wearing(sound: Plant, valve: Link) -> Bool {
+  not Water.new(sound.actual.with_worn(valve).network).after(sound.textbook).is_hose_safe()
+}
+
+// Does the textbook's job as she would, with the tags that it needs, and has it judged. This is
+// asked whenever a valve is worn, and is the only rule here that `--worn` has to meet.
+pub fn can_be_done_faultlessly(network: Network, textbook: [Move]) -> Bool {
+  proved require plan.always_works(network, textbook)
+
+  var job = Job.new(network)
+  for move in plan.remaining(copy job.water, textbook) {
+    job.turn(move.label) catch Tagged {} { panic("nothing is tagged yet") }
+    job.stand_at(move.label)
+  }
+
+  for label in Review.of(job, textbook).untagged { job.toggle_tag(label) }
+  Review.of(job, textbook).grade() is :faultless
+}
+
+// An alteration can put a one-way valve in a machine's way.
+fn starts_with_no_machine_dry(network: Network) -> Bool {
+  Water.new(network).dry_machines().is_empty()
+}
 
 pub spec fn keeps_a_machine(water: Water) -> Bool {
   any machine in water.network.machines { is_supplied(water.network, water.open, machine.pipe) }
+}
+
+// Shutting down the whole plant has to be wasteful, so the textbook's job keeps most machines
+// supplied. A worn valve makes it shut farther valves, and then one machine is enough.
+fn keeps_enough_machines(finished: Water) -> Bool {
+  claim if result { keeps_a_machine(finished) }
+
+  machines = finished.network.machines
+  supplied = finished.supplied()
+  kept = machines.count(machine => supplied.has(machine.pipe))
+  if finished.network.worn is none { kept * 2 > machines.size } else { kept > 0 }
 }
 
 // Whether each machine that's supplied has more than a trickle from a source that isn't one of
@@ -24,7 +86,7 @@ pub spec fn leaves_none_on(water: Water, pumps: [Label]) -> Bool {
 }
 
 // Whether any machine has no supply but these pumps.
-pub fn relies_on(water: Water, pumps: [Label]) -> Bool {
+fn relies_on(water: Water, pumps: [Label]) -> Bool {
   claim result == not leaves_none_on(water, pumps)
 
   network = water.network
@@ -62,8 +124,9 @@ spec fn is_from_drawing(drawing: Network, drawn_plan: [Move], moves: [Move]) -> 
   }
 }
 
-// Tries the jobs from the drawing on the real pipes, and returns true if they all fail.
-pub fn is_misleading(drawing: Network, actual: Network) -> Bool {
+// Tries the drawing's own textbook job and all the jobs from the drawing on the real pipes, and
+// returns true if they all fail.
+fn is_misleading(drawing: Network, actual: Network) -> Bool {
   require actual.drains.all(drain => not actual.usual_lineup.has(drain.label))
   require drawing.drains.all(drain => not actual.is_valve_or_pump(drain.label))
 
@@ -76,6 +139,9 @@ pub fn is_misleading(drawing: Network, actual: Network) -> Bool {
   draining = drawing.drains.map(drain => Move.open(drain.label))
   start = Water.new(actual)
   if start.is_hose_safe() or can_make_safe(start, shutting, draining) { return false }
+
+  // Those jobs open only drains, but the drawing's own may also open a cross-tie on the way to one.
+  if start.after(drawn_plan).after(draining).is_hose_safe() { return false }
 
   prove every usual: Water, moves: List<Move>, end: Water {
     if identical(usual.network, actual)
