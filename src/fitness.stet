@@ -3,6 +3,7 @@
 part lemmas/fitness
 
 import ./alterations { sump_pumps }
+import ./finishing
 import ./job { Job, Tagged }
 import ./network { Label, Lineup, Link, Network, Pipe, Trail, joins_its_ends, routes_carry_over }
 import ./plan
@@ -42,7 +43,7 @@ pub fn can_be_done_faultlessly(network: Network, textbook: [Move]) -> Bool {
   proved require plan.always_works(network, textbook)
 
   var job = Job.new(network)
-  for move in plan.remaining(copy job.water, textbook) {
+  for move in finishing.remaining(copy job.water, textbook) {
     job.turn(move.label) catch Tagged {} { panic("nothing is tagged yet") }
     job.stand_at(move.label)
   }

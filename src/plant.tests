@@ -1,3 +1,4 @@
+import ./finishing
 import ./job { Job }
 import ./review { Review }
 import ./workmanship
@@ -5,7 +6,7 @@ import ./workmanship
 // Makes the moves of `steps` that are needed, and tags everything that ends up shut.
 fn review_after(plant: Plant, steps: [Move]) -> Review {
   var job = Job.new(plant.actual.network)
-  for move in plan.remaining(job.water, steps) {
+  for move in finishing.remaining(job.water, steps) {
     if job.water.open.has(move.label) != move.opens { job.turn(move.label) }
     job.stand_at(move.label)
   }
@@ -46,7 +47,7 @@ fn expect_fair(plant: Plant) {
   for drain in plant.drawing.network.drains {
     steps = drawn_plan[..drawn_plan.size - 1] + [Move.open(drain.label)]
     if not as_drawn.after(steps).is_hose_safe() { continue }
-    for trusting in [steps, plan.remaining(as_drawn, steps)] {
+    for trusting in [steps, finishing.remaining(as_drawn, steps)] {
       expect not Water.new(plant.actual.network).after(trusting).is_hose_safe()
     }
   }
@@ -99,7 +100,7 @@ test "whichever valve is worn, going by the book and then by the report is fault
   for valve in sound.actual.network.links {
     plant = sound.with_worn(valve) else continue
     var job = Job.new(plant.actual.network)
-    for move in plan.remaining(Water.new(sound.actual.network), sound.textbook) {
+    for move in finishing.remaining(Water.new(sound.actual.network), sound.textbook) {
       job.turn(move.label)
     }
 

@@ -1,7 +1,6 @@
 // Why a step has to be done: what would happen if she did all the others, and left that one out.
 import ./network { Label, Pipe, label_order }
-import ./plan
-import ./water { Move, Water, is_fed }
+import ./water { Move, Water, is_fed, leaving_alone, without }
 
 // Unless `to_shut` is shut, `source` will feed `drain`, or the hose itself if there's no drain.
 pub data Reason { to_shut: Label, source: Label, drain: Label? }
@@ -11,7 +10,7 @@ pub data Reason { to_shut: Label, source: Label, drain: Label? }
 pub fn Reason.of(water: Water, steps: [Move], to_shut: Label) -> Reason? {
   claim if result is some(reason) { reason.to_shut == to_shut and reason.holds(water, steps) }
 
-  skipped = water.after(plan.without(steps, [to_shut]))
+  skipped = water.after(without(steps, [to_shut]))
   finished = water.after(steps)
   if first_source(skipped, water.network.hose) is some(source) {
     return Reason { to_shut, source, drain: none }
@@ -30,7 +29,7 @@ pub fn Reason.of(water: Water, steps: [Move], to_shut: Label) -> Reason? {
 pub spec fn Reason.holds(self, water: Water, steps: [Move]) -> Bool {
   hose = water.network.hose
   any skipped: Water, finished: Water {
-    water.leads_to(plan.leaving_alone([@to_shut], steps), skipped)
+    water.leads_to(leaving_alone([@to_shut], steps), skipped)
       and water.leads_to(steps, finished)
       and match @drain {
         none => feeds(skipped, @source, hose)

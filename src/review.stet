@@ -1,13 +1,15 @@
 // The instructor's judgment of a job, when the trainee declares the hose ready.
 import ./excuses
+import ./finishing
 import ./job { Job }
+import ./needless
 import ./network { Label }
 import ./plan
 import ./reason { Reason }
 import ./verdict { Hazard }
 import ./water {
-  Move, Water, adds_no_pressure, is_fed, is_supplied, replays_join, replays_start_alike,
-  supplied_alike,
+  Move, Water, adds_no_pressure, is_fed, is_supplied, leaving_alone, makes_safe, replays_join,
+  replays_start_alike, supplied_alike,
 }
 
 pub data Review {
@@ -50,11 +52,12 @@ pub fn Review.of(job: Job, textbook: [Move]) -> Review {
   claim result.hose_has_pressure == job.water.pressurized.has(job.water.network.hose)
 
   // What she's told to do does make the hose safe, and she's told nothing if it's safe already.
-  claim plan.makes_safe(job.water, result.still_to_do)
+  claim makes_safe(job.water, result.still_to_do)
   claim result.still_to_do.is_empty() == not job.water.is_hose_live()
 
   // Once she has done it all, no drain is gushing.
-  claim result.still_to_do.is_empty() or plan.leaves_none_gushing(job.water, result.still_to_do)
+  claim result.still_to_do.is_empty()
+    or finishing.leaves_none_gushing(job.water, result.still_to_do)
 
   // Each reason is for one of the steps, and is true.
   claim every reason in result.reasons {
@@ -77,20 +80,20 @@ pub fn Review.of(job: Job, textbook: [Move]) -> Review {
 
   // If she puts back all that's listed after a safe job, no source reaches the hose.
   claim if result.hazards.is_empty() and not result.needlessly_shut.is_empty() {
-    plan.holds_back_no_source(job.water, result.needlessly_shut)
+    needless.holds_back_no_source(job.water, result.needlessly_shut)
   }
 
   // Unless she's warned, she can finish the job and put back any of that, and the hose stays safe.
   claim every moves: List<Move> {
-    if not result.warns_of_pressure and plan.only_opens(result.needlessly_shut, moves) {
-      plan.makes_safe(job.water, result.still_to_do + moves)
+    if not result.warns_of_pressure and needless.only_opens(result.needlessly_shut, moves) {
+      makes_safe(job.water, result.still_to_do + moves)
     }
   }
 
   // Once she has finished the job, and whichever of those she puts back, no drain can gush but one
   // that she's told of.
   claim every later: Water, drain: Label {
-    if plan.is_reopened(job.water.after(result.still_to_do), result.needlessly_shut, later)
+    if needless.is_reopened(job.water.after(result.still_to_do), result.needlessly_shut, later)
         and later.is_gushing(drain) {
       result.left_gushing.has(drain) or result.would_gush.has(drain)
     }
@@ -148,7 +151,7 @@ pub fn Review.of(job: Job, textbook: [Move]) -> Review {
 
   start = Water.new(job.water.network)
   proof replays_start_alike(job.moves)
-  still_to_do = plan.finish(job.water, textbook)
+  still_to_do = finishing.finish(job.water, textbook)
   by_the_book = start.after(textbook)
   prove every usual: Water, best: Water {
     if is_start_of(job, usual) and usual.leads_to(textbook, best) {
@@ -159,7 +162,7 @@ pub fn Review.of(job: Job, textbook: [Move]) -> Review {
   }
 
   unavoidable = by_the_book.dry_machines()
-  needless = needlessly_shut(start, job, textbook, still_to_do, excuses.of(job.water.network))
+  to_put_back = needlessly_shut(start, job, textbook, still_to_do, excuses.of(job.water.network))
   hazards = all_hazards(job.water, still_to_do)
   finished = job.water.after(still_to_do)
   prove if still_to_do.is_empty() {
@@ -173,9 +176,9 @@ pub fn Review.of(job: Job, textbook: [Move]) -> Review {
     hose_has_pressure: job.water.pressurized.has(job.water.network.hose),
     still_to_do,
     reasons: reasons_for(job.water, still_to_do, hazards),
-    needlessly_shut: needless,
-    warns_of_pressure: not plan.is_safe_to_reopen(job.water, still_to_do, needless),
-    would_gush: plan.would_gush(finished, needless),
+    needlessly_shut: to_put_back,
+    warns_of_pressure: not needless.is_safe_to_reopen(job.water, still_to_do, to_put_back),
+    would_gush: needless.would_gush(finished, to_put_back),
     needlessly_dry: job.water.dry_machines().filter(machine => not unavoidable.has(machine)),
     untagged: untagged(job),
     left_gushing: if job.water.is_hose_safe() { job.water.gushing_drains() } else { [] },
@@ -208,11 +211,11 @@ spec fn can_spare_just(
   excused: [Label],
   labels: [Label],
 ) -> Bool {
-  plan.makes_safe(start, plan.leaving_alone(labels, moves)) and every label in start.open {
+  makes_safe(start, leaving_alone(labels, moves)) and every label in start.open {
     now.open.has(label)
       or excused.has(label)
       or labels.has(label)
-      or not plan.makes_safe(start, plan.leaving_alone(labels + [label], moves))
+      or not makes_safe(start, leaving_alone(labels + [label], moves))
   }
 }
 
@@ -276,13 +279,13 @@ fn needlessly_shut(
   excused: [Label],
 ) -> List<Label> {
   proved require is_start_of(job, start) and start.leads_to(job.moves, job.water)
-  proved require plan.makes_safe(job.water, still_to_do)
+  proved require makes_safe(job.water, still_to_do)
 
   claim every label in result { start.open.has(label) and not job.water.open.has(label) }
   claim every label in result { not excused.has(label) }
   claim lists_what_was_needless(job, still_to_do, excused, result)
   claim if still_to_do.is_empty() and not result.is_empty() {
-    plan.holds_back_no_source(job.water, result)
+    needless.holds_back_no_source(job.water, result)
   }
 
   proof replays_join(start, job.moves, job.water, still_to_do)
@@ -291,7 +294,7 @@ fn needlessly_shut(
 
   // Where she has shut two valves in a row, blame the one that the textbook doesn't use.
   shut = suspects.sorted_by(label => textbook.has(Move.shut(label)))
-  labels = plan.needless(start, job.moves + still_to_do, shut)
+  labels = needless.among(start, job.moves + still_to_do, shut)
   prove every label in start.open {
     job.water.open.has(label) or excused.has(label) or shut.has(label)
   }

@@ -1,4 +1,5 @@
 // In apprentice plant 0, the drawing says to shut V4 and open D1. V8 is on a forgotten bypass.
+import ./finishing
 import ./plan
 import ./player { Player }
 
@@ -392,7 +393,7 @@ test "a plant of each level can be finished faultlessly from the keyboard" {
   set_time_limit(120s)
   var player = Player.new(2, each(Level.all))
   textbook = player.app.plant.textbook
-  for move in plan.remaining(player.app.job.water, textbook) { player.work(move.label, " t") }
+  for move in finishing.remaining(player.app.job.water, textbook) { player.work(move.label, " t") }
 
   // A valve that's usually shut needs only its tag.
   for move in textbook {

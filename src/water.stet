@@ -12,6 +12,17 @@ pub data Move { label: Label, opens: Bool }
 pub fn Move.open(label: Str) -> Move { Move { label, opens: true } }
 pub fn Move.shut(label: Str) -> Move { Move { label, opens: false } }
 
+// The moves that she'd have made if she had never touched these valves and pumps.
+pub spec fn leaving_alone(labels: [Label], moves: [Move]) -> [Move] {
+  moves.filter(move => not labels.has(move.label))
+}
+
+pub fn without(moves: [Move], labels: [Label]) -> List<Move> {
+  claim result == leaving_alone(labels, moves)
+
+  moves.filter(move => not labels.has(move.label))
+}
+
 pub type Water {
   pub readonly network: Network,
   pub readonly open: Lineup,
@@ -143,6 +154,13 @@ pub spec fn Water.leads_to(self, moves: [Move], end: Water) -> Bool {
   last = moves.last() else return @is_like(end)
   any earlier: Water {
     @leads_to(moves[..moves.size - 1], earlier) and end.follows(earlier, last)
+  }
+}
+
+// Whether these moves leave the hose with no pressure, and out of every source's reach.
+pub spec fn makes_safe(start: Water, moves: [Move]) -> Bool {
+  every end: Water {
+    if start.leads_to(moves, end) { not end.is_hose_live() }
   }
 }
 
