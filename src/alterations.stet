@@ -4,7 +4,7 @@ import ./grid { Spot }
 import ./layout { Layout }
 import ./network { Label, Pipe }
 import ./piping { Kind, Piping }
-import ./plan
+import ./textbook { textbook_for }
 import ./water { Move, Water }
 
 pub type Trap = missing_valve | false_drain | one_way_feed | bypass | sump_pump
@@ -13,12 +13,12 @@ const tries_for_each_trap = 8
 
 const sump_pump: Kind = :pump("sump pump")
 
-// Alters the plant so that its textbook plan no longer works but another does, and says what was
+// Alters the plant so that its textbook job no longer works but another does, and says what was
 // done. If this fails, the piping may be left half altered.
 pub fn set_trap(edit fitter: Fitter, trap: Trap) -> Text {
   layout = Layout.of(fitter.piping)
-  old_plan = plan.find(layout.network) else fail NoRoom {}
-  isolated = Water.new(layout.network).after(old_plan)
+  old_textbook = textbook_for(layout.network) else fail NoRoom {}
+  isolated = Water.new(layout.network).after(old_textbook)
   section = layout.network.reached(isolated.open, :upstream, [layout.network.hose])
   inside = bare_spots_on(fitter, layout, section)
   live = bare_spots_on(fitter, layout, isolated.fed())
@@ -26,7 +26,7 @@ pub fn set_trap(edit fitter: Fitter, trap: Trap) -> Text {
   for _ in 0..tries_for_each_trap {
     fitter.piping = layout.piping
     description = match trap {
-      :missing_valve => remove_valve(edit fitter, old_plan)
+      :missing_valve => remove_valve(edit fitter, old_textbook)
       :false_drain => block_drain(edit fitter, inside)
       :one_way_feed => add_bypass(edit fitter, live, inside, :one_way)
       :bypass => add_bypass(edit fitter, live, inside, :open_valve)
@@ -36,8 +36,8 @@ pub fn set_trap(edit fitter: Fitter, trap: Trap) -> Text {
     }
 
     network = Layout.of(copy fitter.piping).network
-    is_dangerous = not Water.new(network).after(old_plan).is_hose_safe()
-    if is_dangerous and plan.find(network) is not none { return description }
+    is_dangerous = not Water.new(network).after(old_textbook).is_hose_safe()
+    if is_dangerous and textbook_for(network) is not none { return description }
   }
 
   fail NoRoom {}
@@ -74,9 +74,10 @@ pub fn sump_pumps(piping: Piping) -> List<Label> {
   piping.fittings.values().filter(fitting => fitting.kind == sump_pump).map(pump => pump.label)
 }
 
-fn remove_valve(edit fitter: Fitter, old_plan: [Move]) -> Text {
-  valves =
-    old_plan.filter(move => not move.opens and fitter.piping.labeled(move.label).kind is :valve(_))
+fn remove_valve(edit fitter: Fitter, old_textbook: [Move]) -> Text {
+  valves = old_textbook.filter(
+    move => not move.opens and fitter.piping.labeled(move.label).kind is :valve(_)
+  )
   label = fitter.pick(valves).label
   room = fitter.building.name_at(fitter.piping.spot_of(label))
   fitter.piping.remove_fitting(label)

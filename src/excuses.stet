@@ -1,6 +1,6 @@
 // The valves that she's never blamed for shutting, whether or not the job needed them.
 import ./network { Label, Network }
-import ./plan
+import ./textbook { textbook_for }
 import ./water { Move }
 
 // She couldn't have known of a worn valve, so that's one of them, and so is all that the textbook
@@ -8,13 +8,13 @@ import ./water { Move }
 pub fn of(network: Network) -> List<Label> {
   claim every label: Label {
     is_shut_if_sound = network.worn is not none
-      and plan.find(network.sound()) is some(moves)
+      and textbook_for(network.sound()) is some(moves)
       and moves.has(Move { label, opens: false })
     result.has(label) == (is_backup(network, label) or network.is_worn(label) or is_shut_if_sound)
   }
 
   worn = network.worn else return backups(network)
-  if_sound = plan.find(network.sound()) else []
+  if_sound = textbook_for(network.sound()) else []
   backups(network) + [worn.label] + if_sound.filter(move => not move.opens).map(move => move.label)
 }
 

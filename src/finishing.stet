@@ -3,14 +3,14 @@ part lemmas/finishing
 
 import ./needless
 import ./network { Label, Pipe, routes_carry_over }
-import ./plan { always_works }
+import ./textbook { always_works }
 import ./water { Move, Water, adds_no_pressure, makes_safe, replays_join, without }
 
 // Returns the steps that finish her job from this state. The fewest would build on whatever she has
-// shut. If that would cut off a machine that has water now, and that the plan keeps supplied, they
-// begin by putting back what's to blame. They end by shutting any drains that would be gushing.
-pub fn finish(water: Water, plan: [Move]) -> List<Move> {
-  proved require always_works(water.network, plan)
+// shut. If that would cut off a machine that has water now, and that the textbook keeps supplied,
+// they begin by putting back what's to blame. They end by shutting any drains that would gush.
+pub fn finish(water: Water, textbook: [Move]) -> List<Move> {
+  proved require always_works(water.network, textbook)
 
   claim makes_safe(water, result)
   claim result.is_empty() == not water.is_hose_live()
@@ -18,16 +18,16 @@ pub fn finish(water: Water, plan: [Move]) -> List<Move> {
 
   if water.is_hose_safe() { return [] }
 
-  by_the_book = Water.new(water.network).after(plan)
-  may_be_dry = Set.of(water.dry_machines() + by_the_book.dry_machines())
-  var to_reopen = by_the_book.open.difference(water.open).keys()
-  for label in copy to_reopen {
-    fewer = to_reopen.filter(other => other != label)
-    end = water.after(finish_after_reopening(water, fewer, plan))
-    if end.dry_machines().all(machine => may_be_dry.has(machine)) { to_reopen = fewer }
+  after_textbook = Water.new(water.network).after(textbook)
+  may_be_dry = Set.of(water.dry_machines() + after_textbook.dry_machines())
+  var to_put_back = after_textbook.open.difference(water.open).keys()
+  for label in copy to_put_back {
+    fewer = to_put_back.filter(other => other != label)
+    end = water.after(finish_after_putting_back(water, fewer, textbook))
+    if end.dry_machines().all(machine => may_be_dry.has(machine)) { to_put_back = fewer }
   }
 
-  then_stop_gushing(water, finish_after_reopening(water, to_reopen, plan))
+  then_stop_gushing(water, finish_after_putting_back(water, to_put_back, textbook))
 }
 
 pub spec fn leaves_none_gushing(start: Water, moves: [Move]) -> Bool {
@@ -36,27 +36,27 @@ pub spec fn leaves_none_gushing(start: Water, moves: [Move]) -> Bool {
   }
 }
 
-// Returns the steps of `plan` that are needed to get from this state to a safe hose.
-pub fn remaining(water: Water, plan: [Move]) -> List<Move> {
-  proved require makes_safe(water, plan)
+// Returns the steps of `textbook` that are needed to get from this state to a safe hose.
+pub fn remaining(water: Water, textbook: [Move]) -> List<Move> {
+  proved require makes_safe(water, textbook)
 
   claim makes_safe(water, result)
   claim result.is_empty() == not water.is_hose_live()
-  claim every move in result { plan.has(move) }
+  claim every move in result { textbook.has(move) }
 
   if water.is_hose_safe() { return [] }
-  without(plan, needless.among(water, plan, plan.map(move => move.label)))
+  without(textbook, needless.among(water, textbook, textbook.map(move => move.label)))
 }
 
-fn finish_after_reopening(water: Water, labels: [Label], plan: [Move]) -> List<Move> {
-  proved require always_works(water.network, plan)
+fn finish_after_putting_back(water: Water, labels: [Label], textbook: [Move]) -> List<Move> {
+  proved require always_works(water.network, textbook)
 
   claim makes_safe(water, result)
 
   opening = labels.map(label => Move.open(label))
-  reopened = water.after(opening)
-  rest = remaining(reopened, plan)
-  proof replays_join(water, opening, reopened, rest)
+  opened = water.after(opening)
+  rest = remaining(opened, textbook)
+  proof replays_join(water, opening, opened, rest)
   opening + rest
 }
 

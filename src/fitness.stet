@@ -6,9 +6,9 @@ import ./alterations { sump_pumps }
 import ./finishing
 import ./job { Job, Tagged }
 import ./network { Label, Lineup, Link, Network, Pipe, Trail, joins_its_ends, routes_carry_over }
-import ./plan
 import ./plant { Plant }
 import ./review { Review }
+import ./textbook { always_works, textbook_for }
 import ./water { Move, Water, is_drained, is_fed, is_supplied }
 
 // There was room to build the plant, but it has no textbook job, or it isn't fit to offer.
@@ -16,8 +16,8 @@ pub data Unfit {}
 
 // What's proved of a plant that's fit. `is_fit` asks a little more.
 pub spec fn is_fair(plant: Plant) -> Bool {
-  keeps_a_machine(plant.by_the_book())
-    and leaves_none_on(plant.by_the_book(), sump_pumps(plant.actual.piping))
+  keeps_a_machine(plant.after_textbook())
+    and leaves_none_on(plant.after_textbook(), sump_pumps(plant.actual.piping))
     and defeats_the_drawing(plant.actual.network, plant.drawing.network)
 }
 
@@ -25,7 +25,7 @@ pub spec fn is_fair(plant: Plant) -> Bool {
 pub fn is_fit(plant: Plant) -> Bool {
   claim if result { is_fair(plant) }
 
-  finished = plant.by_the_book()
+  finished = plant.after_textbook()
   keeps_enough_machines(finished)
     and starts_with_no_machine_dry(plant.actual.network)
     and not relies_on(finished, sump_pumps(plant.actual.piping))
@@ -40,7 +40,7 @@ pub fn is_worth_wearing(sound: Plant, valve: Link) -> Bool {
 // Does the textbook's job as she would, with the tags that it needs, and has it judged. This is
 // asked whenever a valve is worn, and is the only rule here that `--worn` has to meet.
 pub fn can_be_done_faultlessly(network: Network, textbook: [Move]) -> Bool {
-  proved require plan.always_works(network, textbook)
+  proved require always_works(network, textbook)
 
   var job = Job.new(network)
   for move in finishing.remaining(copy job.water, textbook) {
@@ -102,25 +102,25 @@ fn relies_on(water: Water, pumps: [Label]) -> Bool {
 pub spec fn defeats_the_drawing(actual: Network, drawing: Network) -> Bool {
   if not drawing.has_unique_labels() { return false }
 
-  drawn_plan = plan.find(drawing) else return false
+  drawn_textbook = textbook_for(drawing) else return false
   every start: Water, moves: List<Move>, end: Water {
     if identical(start.network, actual)
         and start.is_untouched()
-        and is_from_drawing(drawing, drawn_plan, moves)
+        and is_from_drawing(drawing, drawn_textbook, moves)
         and start.leads_to(moves, end) {
       end.is_hose_live()
     }
   }
 }
 
-// Whether these moves shut some or all of what the drawing's plan does, and then open any of the
-// drawing's drains.
-spec fn is_from_drawing(drawing: Network, drawn_plan: [Move], moves: [Move]) -> Bool {
+// Whether these moves shut some or all of what the drawing's textbook job does, and then open
+// any of the drawing's drains.
+spec fn is_from_drawing(drawing: Network, drawn_textbook: [Move], moves: [Move]) -> Bool {
   every at in 0..moves.size {
     if moves[at].opens {
       any drain in drawing.drains { drain.label == moves[at].label }
     } else {
-      drawn_plan.has(moves[at]) and every earlier in 0..at { not moves[earlier].opens }
+      drawn_textbook.has(moves[at]) and every earlier in 0..at { not moves[earlier].opens }
     }
   }
 }
@@ -133,8 +133,8 @@ fn is_misleading(drawing: Network, actual: Network) -> Bool {
 
   claim if result { defeats_the_drawing(actual, drawing) }
 
-  drawn_plan = plan.find(drawing) else return false
-  shutting = drawn_plan.filter(move => not move.opens)
+  drawn_textbook = textbook_for(drawing) else return false
+  shutting = drawn_textbook.filter(move => not move.opens)
 
   // An open drain never adds pressure, so it's enough to try them all at once.
   draining = drawing.drains.map(drain => Move.open(drain.label))
@@ -142,12 +142,12 @@ fn is_misleading(drawing: Network, actual: Network) -> Bool {
   if start.is_hose_safe() or can_make_safe(start, shutting, draining) { return false }
 
   // Those jobs open only drains, but the drawing's own may also open a cross-tie on the way to one.
-  if start.after(drawn_plan).after(draining).is_hose_safe() { return false }
+  if start.after(drawn_textbook).after(draining).is_hose_safe() { return false }
 
   prove every usual: Water, moves: List<Move>, end: Water {
     if identical(usual.network, actual)
         and usual.is_untouched()
-        and is_from_drawing(drawing, drawn_plan, moves)
+        and is_from_drawing(drawing, drawn_textbook, moves)
         and usual.leads_to(moves, end) {
       end.is_hose_live()
     }

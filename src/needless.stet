@@ -12,7 +12,7 @@ pub fn among(start: Water, moves: [Move], candidates: [Label]) -> List<Label> {
     makes_safe(start, leaving_alone(result, moves))
   }
 
-  claim result.is_empty() or can_be_reopened(start, moves, result)
+  claim result.is_empty() or can_be_put_back(start, moves, result)
 
   // No other candidate could have been left alone as well.
   claim every label in candidates {
@@ -36,14 +36,14 @@ pub fn among(start: Water, moves: [Move], candidates: [Label]) -> List<Label> {
 
 fn is_safe_without(start: Water, moves: [Move], labels: [Label]) -> Bool {
   claim result == makes_safe(start, leaving_alone(labels, moves))
-  claim if result { can_be_reopened(start, moves, labels) }
+  claim if result { can_be_put_back(start, moves, labels) }
 
   spared = start.after(without(moves, labels))
-  proof reopening_feeds_nothing(start, moves, labels, spared)
+  proof putting_back_feeds_nothing(start, moves, labels, spared)
   spared.is_hose_safe()
 }
 
-pub spec fn can_be_reopened(start: Water, moves: [Move], labels: [Label]) -> Bool {
+pub spec fn can_be_put_back(start: Water, moves: [Move], labels: [Label]) -> Bool {
   every end: Water {
     if start.leads_to(moves, end) and every label in labels { start.open.has(label) } {
       holds_back_no_source(end, labels)
@@ -62,7 +62,7 @@ pub spec fn holds_back_no_source(water: Water, labels: [Label]) -> Bool {
 
 // Whether the hose is safe after `steps`, and stays safe while any of these are opened or started.
 // Leaving a valve alone would have let the pressure behind it drain, but opening it later may not.
-pub fn is_safe_to_reopen(water: Water, steps: [Move], labels: [Label]) -> Bool {
+pub fn is_safe_to_put_back(water: Water, steps: [Move], labels: [Label]) -> Bool {
   claim every moves: List<Move> {
     if result and only_opens(labels, moves) { makes_safe(water, steps + moves) }
   }
@@ -89,21 +89,21 @@ fn stays_safe(water: Water, labels: [Label]) -> Bool {
   }
 
   network = water.network
-  reopened = water.after(labels.map(label => Move.open(label)))
-  fed = reopened.fed()
+  opened = water.after(labels.map(label => Move.open(label)))
+  fed = opened.fed()
   if fed.has(network.hose) { return false }
 
   prove every moves: List<Move> {
-    if only_opens(labels, moves) { opens_within(water, moves, reopened.open) }
+    if only_opens(labels, moves) { opens_within(water, moves, opened.open) }
   }
 
   // Either no pressure can get to the hose, or whatever does runs out of a drain.
-  behind = network.reached(reopened.open, :upstream, [network.hose])
+  behind = network.reached(opened.open, :upstream, [network.hose])
   if behind.all(pipe => not fed.has(pipe) and not water.pressurized.has(pipe)) {
     prove every moves: List<Move> {
       if only_opens(labels, moves) { makes_safe(water, moves) }
     } by {
-      stays_empty(water, moves, reopened.open, behind)
+      stays_empty(water, moves, opened.open, behind)
     }
 
     return true
@@ -116,7 +116,7 @@ fn stays_safe(water: Water, labels: [Label]) -> Bool {
   prove every moves: List<Move> {
     if only_opens(labels, moves) { makes_safe(water, moves) }
   } by {
-    stays_drained(water, moves, reopened.open, drain)
+    stays_drained(water, moves, opened.open, drain)
   }
 
   true
@@ -126,33 +126,33 @@ fn stays_safe(water: Water, labels: [Label]) -> Bool {
 pub fn would_gush(water: Water, labels: [Label]) -> List<Label> {
   claim can_start_only(water, labels, result)
 
-  reopened = water.after(labels.map(label => Move.open(label)))
+  opened = water.after(labels.map(label => Move.open(label)))
   prove every label: Label {
-    if water.open.has(label) or labels.has(label) { reopened.open.has(label) }
+    if water.open.has(label) or labels.has(label) { opened.open.has(label) }
   }
 
   prove every later: Water, drain: Label {
-    if is_reopened(water, labels, later) and later.is_gushing(drain) { reopened.is_gushing(drain) }
+    if puts_back_only(water, labels, later) and later.is_gushing(drain) { opened.is_gushing(drain) }
   } by {
-    routes_carry_over(water.network.sound(), later.open, reopened.open)
+    routes_carry_over(water.network.sound(), later.open, opened.open)
   }
 
   already = water.gushing_drains()
-  reopened.gushing_drains().filter(drain => not already.has(drain))
+  opened.gushing_drains().filter(drain => not already.has(drain))
 }
 
 // Whether opening or starting any of `labels`, and shutting anything, can start only these drains
 // gushing.
 pub spec fn can_start_only(water: Water, labels: [Label], drains: [Label]) -> Bool {
   every later: Water, drain: Label {
-    if is_reopened(water, labels, later) and later.is_gushing(drain) {
+    if puts_back_only(water, labels, later) and later.is_gushing(drain) {
       water.is_gushing(drain) or drains.has(drain)
     }
   }
 }
 
 // Whether `later` is the same plant, with nothing else open but some of `labels`.
-pub spec fn is_reopened(water: Water, labels: [Label], later: Water) -> Bool {
+pub spec fn puts_back_only(water: Water, labels: [Label], later: Water) -> Bool {
   identical(later.network, water.network)
     and every label in later.open { water.open.has(label) or labels.has(label) }
 }

@@ -8,7 +8,7 @@ import ./fitter { Fitter, NoRoom }
 import ./layout { Layout }
 import ./network { Link }
 import ./piping { Piping }
-import ./plan
+import ./textbook { always_works, textbook_for }
 import ./water { Move, Water }
 
 pub table Level | rooms_across: Size | rooms_down: Size | machines: Size | ties: Size | traps: Size
@@ -28,15 +28,18 @@ pub type Plant {
   pub readonly corrections: List<Text>,
   pub readonly textbook: List<Move>,
 }
-  claim plan.always_works(@actual.network, @textbook)
+  claim always_works(@actual.network, @textbook)
 
 // The same level and number always give the same plant.
 pub fn Plant.generate(level: Level, number: u32) -> Plant {
   // Shutting down the whole plant is never the right answer.
-  claim fitness.keeps_a_machine(result.by_the_book())
+  claim fitness.keeps_a_machine(result.after_textbook())
 
   // No machine is expected to live on sump water.
-  claim fitness.leaves_none_on(result.by_the_book(), alterations.sump_pumps(result.actual.piping))
+  claim fitness.leaves_none_on(
+    result.after_textbook(),
+    alterations.sump_pumps(result.actual.piping),
+  )
 
   // No job from the drawing makes the hose safe.
   claim fitness.defeats_the_drawing(result.actual.network, result.drawing.network)
@@ -56,13 +59,13 @@ pub fn Plant.generate(level: Level, number: u32) -> Plant {
 }
 
 // The water once the textbook's job has been done.
-pub fn Plant.by_the_book(self) -> Water { Water.new(@actual.network).after(@textbook) }
+pub fn Plant.after_textbook(self) -> Water { Water.new(@actual.network).after(@textbook) }
 
 // The same plant with this valve worn and no other, or with none. Returns none if the textbook then
 // has no way to do the job without a fault.
 pub fn Plant.with_worn(self, worn: Link?) -> Plant? {
   actual = @actual.with_worn(worn)
-  textbook = try plan.find(actual.network)
+  textbook = try textbook_for(actual.network)
   if not fitness.can_be_done_faultlessly(actual.network, textbook) { return none }
   Plant { ..self, actual, textbook }
 }
@@ -74,7 +77,7 @@ fn attempt(level: Level, number: u32, traps: [Trap], take rng: Rng) -> Plant {
   var fitter = Fitter { building, piping: Piping.new(), rng }
   design.build(edit fitter, level.machines, level.ties)
   drawing = Layout.of(fitter.piping)
-  if plan.find(drawing.network) is none { fail Unfit {} }
+  if textbook_for(drawing.network) is none { fail Unfit {} }
 
   var corrections = traps.map(trap => alterations.set_trap(edit fitter, trap))
 
@@ -82,7 +85,7 @@ fn attempt(level: Level, number: u32, traps: [Trap], take rng: Rng) -> Plant {
   corrections.push("A branch was added for {design.add_machine(edit fitter)}.")
 
   actual = Layout.of(fitter.piping)
-  textbook = plan.find(actual.network) else fail Unfit {}
+  textbook = textbook_for(actual.network) else fail Unfit {}
   sound = Plant { level, number, building, actual, drawing, corrections, textbook }
   if not fitness.is_fit(sound) { fail Unfit {} }
 

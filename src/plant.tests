@@ -38,14 +38,14 @@ fn expect_fair(plant: Plant) {
   expect review_after(plant, plant.textbook).grade() == :faultless
   expect_no_need_of_sump(plant)
 
-  drawn_plan = plan.find(plant.drawing.network) else panic("the drawing has no plan")
-  expect review_after(plant, drawn_plan).grade() == :dangerous
+  drawn_textbook = textbook_for(plant.drawing.network) else panic("the drawing has no textbook job")
+  expect review_after(plant, drawn_textbook).grade() == :dangerous
   expect_drawing_misleads(plant)
 
-  // She needn't pick the drain that the planner does, or shut a valve that leads nowhere.
+  // She needn't pick the drain that the textbook does, or shut a valve that leads nowhere.
   as_drawn = Water.new(plant.drawing.network)
   for drain in plant.drawing.network.drains {
-    steps = drawn_plan[..drawn_plan.size - 1] + [Move.open(drain.label)]
+    steps = drawn_textbook[..drawn_textbook.size - 1] + [Move.open(drain.label)]
     if not as_drawn.after(steps).is_hose_safe() { continue }
     for trusting in [steps, finishing.remaining(as_drawn, steps)] {
       expect not Water.new(plant.actual.network).after(trusting).is_hose_safe()
@@ -93,7 +93,7 @@ test "about half of the harder plants have a worn valve, which the textbook woul
   expect if level is :apprentice { count == 0 } else { 10 <= count <= 20 }
 }
 
-test "whichever valve is worn, going by the book and then by the report is faultless" {
+test "whichever valve is worn, going by the textbook and then by the report is faultless" {
   set_time_limit(120s)
   sound =
     Plant.generate(each(Level.all), u32(each(0..4))).with_worn(none) else panic("it can't be done")
@@ -158,10 +158,10 @@ test "a valve may be worn though only one machine keeps its supply" {
 // Each shuts some of what the textbook would on the drawing, and opens some of the drawing's
 // drains.
 fn jobs_from_the_drawing(plant: Plant) -> List<List<Move>> {
-  drawn_plan = plan.find(plant.drawing.network) else panic("the drawing has no plan")
+  drawn_textbook = textbook_for(plant.drawing.network) else panic("the drawing has no textbook job")
   draining = plant.drawing.network.drains.map(drain => Move.open(drain.label))
   var jobs: List<List<Move>> = [[]]
-  for move in drawn_plan.filter(move => not move.opens) + draining {
+  for move in drawn_textbook.filter(move => not move.opens) + draining {
     jobs += jobs.map(steps => steps + [move])
   }
 
@@ -193,7 +193,7 @@ test "a number keeps its plant if no job from the drawing is safe" {
 fn expect_no_need_of_sump(plant: Plant) {
   fittings = plant.actual.piping.fittings.values()
   pumps = fittings.filter(fitting => fitting.title().starts_with("sump pump"))
-  finished = plant.by_the_book()
+  finished = plant.after_textbook()
   stopped = finished.after(pumps.map(pump => Move.shut(pump.label)))
   expect stopped.dry_machines() == finished.dry_machines()
 }
@@ -237,5 +237,5 @@ test "with no worn valve, every machine starts with water, and most keep it" {
   plant = Plant.generate(:apprentice, each(1, 26))
   network = plant.actual.network
   expect Water.new(network).dry_machines().is_empty()
-  expect plant.by_the_book().dry_machines().size * 2 < network.machines.size
+  expect plant.after_textbook().dry_machines().size * 2 < network.machines.size
 }

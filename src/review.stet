@@ -4,8 +4,8 @@ import ./finishing
 import ./job { Job }
 import ./needless
 import ./network { Label }
-import ./plan
 import ./reason { Reason }
+import ./textbook { always_works }
 import ./verdict { Hazard }
 import ./water {
   Move, Water, adds_no_pressure, is_fed, is_supplied, leaving_alone, makes_safe, replays_join,
@@ -26,7 +26,7 @@ pub data Review {
   warns_of_pressure: Bool,
   // Open drains that putting those back, once the hose is safe, would start gushing.
   would_gush: List<Label>,
-  // Machines that have lost their water, and that the textbook plan keeps supplied.
+  // Machines that have lost their water, and that the textbook job keeps supplied.
   needlessly_dry: List<Label>,
   // Valves and pumps with no tag, any one of which would make the hose live again.
   untagged: List<Label>,
@@ -39,7 +39,7 @@ pub data Review {
 pub type Grade = dangerous | untidy | faultless
 
 pub fn Review.of(job: Job, textbook: [Move]) -> Review {
-  proved require plan.always_works(job.water.network, textbook)
+  proved require always_works(job.water.network, textbook)
 
   claim every hazard in result.hazards { verdict.explains(job.water, hazard) }
   claim verdict.names_every_source(job.water, result.hazards)
@@ -93,7 +93,7 @@ pub fn Review.of(job: Job, textbook: [Move]) -> Review {
   // Once she has finished the job, and whichever of those she puts back, no drain can gush but one
   // that she's told of.
   claim every later: Water, drain: Label {
-    if needless.is_reopened(job.water.after(result.still_to_do), result.needlessly_shut, later)
+    if needless.puts_back_only(job.water.after(result.still_to_do), result.needlessly_shut, later)
         and later.is_gushing(drain) {
       result.left_gushing.has(drain) or result.would_gush.has(drain)
     }
@@ -152,16 +152,16 @@ pub fn Review.of(job: Job, textbook: [Move]) -> Review {
   start = Water.new(job.water.network)
   proof replays_start_alike(job.moves)
   still_to_do = finishing.finish(job.water, textbook)
-  by_the_book = start.after(textbook)
+  after_textbook = start.after(textbook)
   prove every usual: Water, best: Water {
     if is_start_of(job, usual) and usual.leads_to(textbook, best) {
-      every label: Label { best.is_dry(label) == by_the_book.is_dry(label) }
+      every label: Label { best.is_dry(label) == after_textbook.is_dry(label) }
     }
   } by {
-    supplied_alike(by_the_book, best)
+    supplied_alike(after_textbook, best)
   }
 
-  unavoidable = by_the_book.dry_machines()
+  unavoidable = after_textbook.dry_machines()
   to_put_back = needlessly_shut(start, job, textbook, still_to_do, excuses.of(job.water.network))
   hazards = all_hazards(job.water, still_to_do)
   finished = job.water.after(still_to_do)
@@ -177,7 +177,7 @@ pub fn Review.of(job: Job, textbook: [Move]) -> Review {
     still_to_do,
     reasons: reasons_for(job.water, still_to_do, hazards),
     needlessly_shut: to_put_back,
-    warns_of_pressure: not needless.is_safe_to_reopen(job.water, still_to_do, to_put_back),
+    warns_of_pressure: not needless.is_safe_to_put_back(job.water, still_to_do, to_put_back),
     would_gush: needless.would_gush(finished, to_put_back),
     needlessly_dry: job.water.dry_machines().filter(machine => not unavoidable.has(machine)),
     untagged: untagged(job),

@@ -1,5 +1,6 @@
 import ./network { Link, Network, Outlet }
 import ./samples { Tangle, moves, two_source_line, with_worn }
+import ./textbook { textbook_for }
 
 // She ends by looking at each drain.
 fn job_after(network: Network, steps: [Move]) -> Job {
@@ -15,7 +16,7 @@ fn job_after(network: Network, steps: [Move]) -> Job {
 fn review_of(text: Str, tags: Str = "", network: Network = two_source_line()) -> Review {
   var job = job_after(network, moves(text))
   for label in tags.words() { job.toggle_tag(label) }
-  Review.of(job, plan.find(network) else panic("each sample has a plan"))
+  Review.of(job, textbook_for(network) else panic("each sample has a textbook job"))
 }
 
 test "the nearest valves, tagged, and a drain make a faultless job" {
@@ -155,7 +156,7 @@ test "a valve that only feeds the drain has to be shut, but has no route to the 
 
 test "there's a route past whatever is still to be shut, if it feeds the hose" (tangle: Tangle) {
   network = tangle.network()
-  textbook = plan.find(network) else return
+  textbook = textbook_for(network) else return
   job = job_after(network, tangle.moves())
   review = Review.of(job, textbook)
   to_shut = review.still_to_do.filter(move => not move.opens)
@@ -178,7 +179,7 @@ fn goes_past(network: Network, hazard: Hazard, label: Label) -> Bool {
 
 test "each valve or pump to shut is on a route or has a reason, and not both" (tangle: Tangle) {
   network = tangle.network()
-  textbook = plan.find(network) else return
+  textbook = textbook_for(network) else return
   job = job_after(network, tangle.moves())
   review = Review.of(job, textbook)
   to_shut = review.still_to_do.filter(move => not move.opens and not move.label.starts_with("D"))
@@ -189,7 +190,7 @@ test "each valve or pump to shut is on a route or has a reason, and not both" (t
 
 test "doing just what the reviews say, from the start, is faultless" (tangle: Tangle) {
   network = tangle.network()
-  textbook = plan.find(network) else return
+  textbook = textbook_for(network) else return
   var job = job_after(network, Review.of(Job.new(network), textbook).still_to_do)
   for label in Review.of(job, textbook).untagged { job.toggle_tag(label) }
 
@@ -200,7 +201,7 @@ test "doing just what the reviews say, from the start, is faultless" (tangle: Ta
 
 test "the job is safe without all that's called needless, and needs the rest" (tangle: Tangle) {
   network = tangle.network()
-  textbook = plan.find(network) else return
+  textbook = textbook_for(network) else return
   job = job_after(network, tangle.moves())
   review = Review.of(job, textbook)
   kept = (job.moves + review.still_to_do).filter(move => not review.needlessly_shut.has(move.label))
@@ -215,7 +216,7 @@ test "the job is safe without all that's called needless, and needs the rest" (t
 
 test "shutting the drains that she's warned of spoils nothing" (tangle: Tangle) {
   network = tangle.network()
-  textbook = plan.find(network) else return
+  textbook = textbook_for(network) else return
   job = job_after(network, tangle.moves())
   review = Review.of(job, textbook)
   shutting = (review.left_gushing + review.would_gush).map(drain => Move.shut(drain))
@@ -229,7 +230,7 @@ test "shutting the drains that she's warned of spoils nothing" (tangle: Tangle) 
 
 test "the steps never shut the worn valve" (tangle: Tangle) {
   network = tangle.network()
-  textbook = plan.find(network) else return
+  textbook = textbook_for(network) else return
   review = Review.of(job_after(network, tangle.moves()), textbook)
   expect review.still_to_do.all(move => move.opens or not network.is_worn(move.label))
 }

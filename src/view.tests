@@ -1,7 +1,7 @@
 // In apprentice plant 0, the drawing says to shut V4 and open D1. V8 is on a forgotten bypass.
 import ./finishing
-import ./plan
 import ./player { Player }
+import ./textbook { textbook_for }
 
 test "she starts at the hose, and sees only that room" {
   var player = Player.new(0)
@@ -43,8 +43,8 @@ test "the drain gushes until the bypass is shut too" {
 test "trusting the drawing of plant 12 is dangerous, whichever drain she opens" {
   var player = Player.new(12)
   drawing = player.app.plant.drawing.network
-  drawn_plan = plan.find(drawing) else panic("the drawing has no plan")
-  for move in drawn_plan {
+  drawn_textbook = textbook_for(drawing) else panic("the drawing has no textbook job")
+  for move in drawn_textbook {
     if not move.opens and player.app.job.water.open.has(move.label) {
       player.work(move.label, " t")
     }

@@ -19,10 +19,10 @@ proof fn others_end_alike(start: Water, moves: [Move], labels: [Label]) {
 }
 
 // If the job is safe with some valves left open, then opening them afterward lets no source in.
-proof fn reopening_feeds_nothing(start: Water, moves: [Move], labels: [Label], spared: Water) {
+proof fn putting_back_feeds_nothing(start: Water, moves: [Move], labels: [Label], spared: Water) {
   require start.leads_to(leaving_alone(labels, moves), spared)
 
-  claim spared.is_hose_live() or can_be_reopened(start, moves, labels)
+  claim spared.is_hose_live() or can_be_put_back(start, moves, labels)
 
   if spared.is_hose_live() { return }
   if any label in labels { not start.open.has(label) } { return }

@@ -1,5 +1,5 @@
-// Why the textbook plan works.
-part of plan
+// Why the textbook job works.
+part of textbook
 
 spec fn is_between(link: Link, pipes: [Pipe]) -> Bool {
   pipes.has(link.from) and pipes.has(link.to)
@@ -51,7 +51,7 @@ proof fn section_is_unfed(network: Network, open: Lineup, section: Set<Pipe>) {
   routes_stay_in(network, open, :downstream, pipe => not section.has(pipe))
 }
 
-proof fn plan_works(
+proof fn textbook_works(
   network: Network,
   every_valve: Lineup,
   route: List<Pipe>,
@@ -67,7 +67,7 @@ proof fn plan_works(
 
   claim always_works(network, moves)
 
-  // No step undoes another, so each valve in the plan ends up where the plan puts it.
+  // No step undoes another, so each valve ends up where its step puts it.
   prove every a in shut {
     a.label != drain.label and every b in opened { a.label != b.label }
   }

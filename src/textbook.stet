@@ -1,6 +1,6 @@
 // The textbook way to make a hose safe: shut the nearest sound valves all round it, and open a
 // drain.
-part lemmas/plan
+part lemmas/textbook
 
 import ./network { Lineup, Link, Network, Outlet, Pipe, routes_reverse, routes_stay_in }
 import ./water { Move, Water, is_fed, makes_safe }
@@ -15,7 +15,7 @@ pub spec fn always_works(network: Network, moves: [Move]) -> Bool {
 // They take water only from machines that would lose it whichever valves were shut, and never open
 // a cross-tie to save one. Returns none if the nearest route to each drain would cost more machines
 // than that, or can't be cut off.
-pub fn find(network: Network) -> List<Move>? {
+pub fn textbook_for(network: Network) -> List<Move>? {
   require network.has_unique_labels()
 
   claim if result is some(moves) { always_works(network, moves) }
@@ -28,7 +28,7 @@ pub fn find(network: Network) -> List<Move>? {
     drain = network.drains.first_where(drain => drain.pipe == pipe) else continue
     shut = cut_off(network, route) else continue
     opened = open_between(network, route)
-    proof plan_works(network, every_valve, route, drain, shut, opened)
+    proof textbook_works(network, every_valve, route, drain, shut, opened)
     moves = shut + opened + [Move.open(drain.label)]
     end = start.after(moves)
     if end.is_hose_safe() and end.dry_machines() == unavoidable { return moves }
