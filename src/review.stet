@@ -1,4 +1,6 @@
 // The instructor's judgment of a job, when the trainee declares the hose ready.
+part review_claims
+
 import ./excuses
 import ./finishing
 import ./job { Job }
@@ -8,7 +10,7 @@ import ./reason { Reason }
 import ./textbook { always_works }
 import ./verdict { Hazard }
 import ./water {
-  Move, Water, adds_no_pressure, is_fed, is_supplied, leaving_alone, makes_safe, replays_join,
+  Move, Water, adds_no_pressure, is_supplied, leaving_alone, makes_safe, replays_join,
   replays_start_alike, supplied_alike,
 }
 
@@ -38,192 +40,27 @@ pub data Review {
 
 pub type Grade = dangerous | untidy | faultless
 
+// Its claims are in review_claims.stet, rule by rule.
 pub fn Review.of(job: Job, textbook: [Move]) -> Review {
   proved require always_works(job.water.network, textbook)
 
-  claim every hazard in result.hazards { verdict.explains(job.water, hazard) }
-  claim verdict.names_every_source(job.water, result.hazards)
-  claim result.hazards.is_empty() == not job.water.is_hose_live()
-  claim (result.grade() is :dangerous) == job.water.is_hose_live()
-  claim if is_fed(job.water.network, job.water.open, job.water.network.hose) {
-    result.grade() is :dangerous
-  }
-
-  claim result.hose_has_pressure == job.water.pressurized.has(job.water.network.hose)
-
-  // What she's told to do does make the hose safe, and she's told nothing if it's safe already.
-  claim makes_safe(job.water, result.still_to_do)
-  claim result.still_to_do.is_empty() == not job.water.is_hose_live()
-
-  // Once she has done it all, no drain is gushing.
-  claim result.still_to_do.is_empty()
-    or finishing.leaves_none_gushing(job.water, result.still_to_do)
-
-  // Each reason is for one of the steps, and is true.
-  claim every reason in result.reasons {
-    result.still_to_do.has(Move { label: reason.to_shut, opens: false })
-      and reason.holds(job.water, result.still_to_do)
-  }
-
-  // She's blamed only for what she found open and has left shut.
-  claim every label in result.needlessly_shut {
-    job.water.network.usual_lineup.has(label) and not job.water.open.has(label)
-  }
-
-  claim every label in excuses.of(job.water.network) { not result.needlessly_shut.has(label) }
-  claim lists_what_was_needless(
-    job,
-    result.still_to_do,
-    excuses.of(job.water.network),
-    result.needlessly_shut,
-  )
-
-  // If she puts back all that's listed after a safe job, no source reaches the hose.
-  claim if result.hazards.is_empty() and not result.needlessly_shut.is_empty() {
-    needless.holds_back_no_source(job.water, result.needlessly_shut)
-  }
-
-  // Unless she's warned, she can finish the job and put back any of that, and the hose stays safe.
-  claim every moves: List<Move> {
-    if not result.warns_of_pressure and needless.only_opens(result.needlessly_shut, moves) {
-      makes_safe(job.water, result.still_to_do + moves)
-    }
-  }
-
-  // Once she has finished the job, and whichever of those she puts back, no drain can gush but one
-  // that she's told of.
-  claim every later: Water, drain: Label {
-    if needless.puts_back_only(job.water.after(result.still_to_do), result.needlessly_shut, later)
-        and later.is_gushing(drain) {
-      result.left_gushing.has(drain) or result.would_gush.has(drain)
-    }
-  }
-
-  // A machine is listed just if it's dry, and the textbook's safe job would have kept it supplied.
-  claim every usual: Water, best: Water {
-    if is_start_of(job, usual) and usual.leads_to(textbook, best) {
-      every label: Label {
-        result.needlessly_dry.has(label) == (job.water.is_dry(label) and not best.is_dry(label))
-      }
-    }
-  }
-
-  // A tag is asked for just where it would protect the hose, and only on what she can tag.
-  claim every label: Label {
-    result.untagged.has(label) == (not job.tags.has(label) and needs_tag(job.water, label))
-  }
-
-  claim every label in result.untagged { job.water.is_shut_off(label) }
-
-  // A safe job is told of just the drains that are gushing, and a faultless one has none.
-  claim every label: Label {
-    result.left_gushing.has(label) == (result.hazards.is_empty() and job.water.is_gushing(label))
-  }
-
-  claim if result.grade() is :faultless {
-    every drain in job.water.network.drains {
-      not (job.water.open.has(drain.label)
-        and is_supplied(job.water.network, job.water.open, drain.pipe))
-    }
-  }
-
-  // If she has proved the hose dead it's safe, and a safe job without that has a fault.
-  claim if job.is_proved_dead { result.grade() is not :dangerous }
-  claim result.lacks_proof == (result.hazards.is_empty() and not job.is_proved_dead)
-  claim if result.grade() is :faultless { job.is_proved_dead }
-
-  // After a faultless job, nobody can let water into the hose by turning one thing that has no tag.
-  claim every move: Move, later: Water {
-    if result.grade() is :faultless
-        and not job.tags.has(move.label)
-        and later.follows(job.water, move) {
-      not later.is_hose_live()
-    }
-  }
-
-  prove every move: Move, later: Water {
-    if not move.opens and later.follows(job.water, move) {
-      if later.is_hose_live() { job.water.is_hose_live() }
-    }
-  } by {
-    adds_no_pressure(job.water, move, later)
-  }
-
-  start = Water.new(job.water.network)
-  proof replays_start_alike(job.moves)
-  still_to_do = finishing.finish(job.water, textbook)
-  after_textbook = start.after(textbook)
-  prove every usual: Water, best: Water {
-    if is_start_of(job, usual) and usual.leads_to(textbook, best) {
-      every label: Label { best.is_dry(label) == after_textbook.is_dry(label) }
-    }
-  } by {
-    supplied_alike(after_textbook, best)
-  }
-
-  unavoidable = after_textbook.dry_machines()
-  to_put_back = needlessly_shut(start, job, textbook, still_to_do, excuses.of(job.water.network))
-  hazards = all_hazards(job.water, still_to_do)
-  finished = job.water.after(still_to_do)
-  prove if still_to_do.is_empty() {
-    every drain: Label { finished.is_gushing(drain) == job.water.is_gushing(drain) }
-  } by {
-    supplied_alike(job.water, finished)
-  }
-
+  water = job.water
+  is_safe = water.is_hose_safe()
+  still_to_do = finishing.finish(water, textbook)
+  hazards = all_hazards(water, still_to_do)
+  to_put_back = needlessly_shut(job, textbook, still_to_do, excuses.of(water.network))
   Review {
     hazards,
-    hose_has_pressure: job.water.pressurized.has(job.water.network.hose),
+    hose_has_pressure: water.pressurized.has(water.network.hose),
     still_to_do,
-    reasons: reasons_for(job.water, still_to_do, hazards),
+    reasons: reasons_for(water, still_to_do, hazards),
     needlessly_shut: to_put_back,
-    warns_of_pressure: not needless.is_safe_to_put_back(job.water, still_to_do, to_put_back),
-    would_gush: needless.would_gush(finished, to_put_back),
-    needlessly_dry: job.water.dry_machines().filter(machine => not unavoidable.has(machine)),
+    warns_of_pressure: not needless.is_safe_to_put_back(water, still_to_do, to_put_back),
+    would_gush: needless.would_gush(water.after(still_to_do), to_put_back),
+    needlessly_dry: needlessly_dry(job, textbook),
     untagged: untagged(job),
-    left_gushing: if job.water.is_hose_safe() { job.water.gushing_drains() } else { [] },
-    lacks_proof: job.water.is_hose_safe() and not job.is_proved_dead,
-  }
-}
-
-spec fn is_start_of(job: Job, start: Water) -> Bool {
-  identical(start.network, job.water.network) and start.is_untouched()
-}
-
-// Whether the finished job would be safe if she had left all of these alone, and wouldn't be if she
-// had also left alone any one other thing that she has shut, and that isn't excused.
-spec fn lists_what_was_needless(
-  job: Job,
-  still_to_do: [Move],
-  excused: [Label],
-  labels: [Label],
-) -> Bool {
-  any start: Water {
-    is_start_of(job, start)
-      and can_spare_just(start, job.moves + still_to_do, job.water, excused, labels)
-  }
-}
-
-spec fn can_spare_just(
-  start: Water,
-  moves: [Move],
-  now: Water,
-  excused: [Label],
-  labels: [Label],
-) -> Bool {
-  makes_safe(start, leaving_alone(labels, moves)) and every label in start.open {
-    now.open.has(label)
-      or excused.has(label)
-      or labels.has(label)
-      or not makes_safe(start, leaving_alone(labels + [label], moves))
-  }
-}
-
-// Whether the hose is safe now, and opening or starting this would let pressure or a trickle into
-// it.
-spec fn needs_tag(water: Water, label: Label) -> Bool {
-  not water.is_hose_live() and any later: Water {
-    later.follows(water, Move { label, opens: true }) and later.is_hose_live()
+    left_gushing: if is_safe { water.gushing_drains() } else { [] },
+    lacks_proof: is_safe and not job.is_proved_dead,
   }
 }
 
@@ -272,22 +109,25 @@ fn reasons_for(water: Water, still_to_do: [Move], hazards: [Hazard]) -> List<Rea
 }
 
 fn needlessly_shut(
-  start: Water,
   job: Job,
   textbook: [Move],
   still_to_do: [Move],
   excused: [Label],
 ) -> List<Label> {
-  proved require is_start_of(job, start) and start.leads_to(job.moves, job.water)
   proved require makes_safe(job.water, still_to_do)
 
-  claim every label in result { start.open.has(label) and not job.water.open.has(label) }
+  claim every label in result {
+    job.water.network.usual_lineup.has(label) and not job.water.open.has(label)
+  }
+
   claim every label in result { not excused.has(label) }
   claim lists_what_was_needless(job, still_to_do, excused, result)
   claim if still_to_do.is_empty() and not result.is_empty() {
     needless.holds_back_no_source(job.water, result)
   }
 
+  start = Water.new(job.water.network)
+  proof replays_start_alike(job.moves)
   proof replays_join(start, job.moves, job.water, still_to_do)
 
   suspects = start.open.difference(job.water.open).keys().filter(label => not excused.has(label))
@@ -301,6 +141,22 @@ fn needlessly_shut(
 
   prove can_spare_just(start, job.moves + still_to_do, job.water, excused, labels)
   labels
+}
+
+fn needlessly_dry(job: Job, textbook: [Move]) -> List<Label> {
+  claim lists_what_was_needlessly_dry(job, textbook, result)
+
+  after_textbook = Water.new(job.water.network).after(textbook)
+  prove every usual: Water, best: Water {
+    if is_start_of(job, usual) and usual.leads_to(textbook, best) {
+      every label: Label { best.is_dry(label) == after_textbook.is_dry(label) }
+    }
+  } by {
+    supplied_alike(after_textbook, best)
+  }
+
+  unavoidable = after_textbook.dry_machines()
+  job.water.dry_machines().filter(machine => not unavoidable.has(machine))
 }
 
 fn untagged(job: Job) -> List<Label> {
