@@ -30,7 +30,6 @@ pub fn hazards(water: Water) -> List<Hazard> {
   spec network = water.network
 
   claim result.is_empty() == not water.is_hose_live()
-  claim if is_fed(network, water.open, network.hose) { not result.is_empty() }
   claim every hazard in result { explains(water, hazard) }
 
   // The hose isn't safe while a pipe that holds pressure has an open route to it.

@@ -38,6 +38,7 @@ pub type Water {
     if is_fed(@network, @open, pipe) { @pressurized.has(pipe) or is_drained(@network, @open, pipe) }
   }
 
+  // Draining a pipe that's cut off does release its pressure.
   claim every pipe in @pressurized { not is_drained(@network, @open, pipe) }
 
   // Pressure never stops at a valve that lets it through, whether it's fed or only trapped, except
@@ -194,9 +195,6 @@ pub fn Water.apply(edit self, move: Move) {
   claim every pipe in old @pressurized {
     @pressurized.has(pipe) or is_drained(@network, @open, pipe)
   }
-
-  // Draining a pipe that's cut off does release its pressure.
-  claim every pipe in @pressurized { not is_drained(@network, @open, pipe) }
 
   if move.opens { @open.add(move.label) } else { @open.swap_remove(move.label) }
   @pressurized = settle(@network, @open, @pressurized)
