@@ -1,23 +1,22 @@
 import ./finishing
 import ./job { Job }
 import ./review { Review }
+import ./trainee { job_after, turning }
 import ./workmanship
 
-// Makes the moves of `steps` that are needed, and tags everything that ends up shut.
-fn review_after(plant: Plant, steps: [Move]) -> Review {
-  var job = Job.new(plant.actual.network)
-  for move in finishing.remaining(job.water, steps) {
-    if job.water.open.has(move.label) != move.opens { job.turn(move.label) }
-    job.stand_at(move.label)
-  }
+fn review_turning(plant: Plant, turned: Str, tags: Str = "") -> Review {
+  network = plant.actual.network
+  Review.of(job_after(network, turning(network, turned), :at_each_step, tags), plant.textbook)
+}
 
-  for _, fitting in plant.actual.piping.fittings {
-    if fitting.can_be_turned() and not job.water.open.has(fitting.label) {
-      job.toggle_tag(fitting.label)
-    }
-  }
-
-  Review.of(job, plant.textbook)
+// She does only the steps that are needed.
+fn review_tagging_all_shut(plant: Plant, steps: [Move]) -> Review {
+  start = Water.new(plant.actual.network)
+  needed = finishing.remaining(start, steps)
+  open = start.after(needed).open
+  controls = plant.actual.piping.fittings.values().filter(fitting => fitting.can_be_turned())
+  shut = controls.map(control => control.label).filter(label => not open.has(label))
+  Review.of(job_after(start.network, needed, :at_each_step, shut.join(" ")), plant.textbook)
 }
 
 test "a plant can be done without a fault, but not by trusting its drawing" {
@@ -35,11 +34,11 @@ fn expect_fair(plant: Plant) {
   workmanship.expect_legible(plant.building, plant.actual.piping)
   expect plant.corrections.size == plant.level.traps + 1
   expect plant.textbook.all(move => plant.actual.piping.labeled(move.label).can_be_turned())
-  expect review_after(plant, plant.textbook).grade() == :faultless
+  expect review_tagging_all_shut(plant, plant.textbook).grade() == :faultless
   expect_no_need_of_sump(plant)
 
   drawn_textbook = textbook_for(plant.drawing.network) else panic("the drawing has no textbook job")
-  expect review_after(plant, drawn_textbook).grade() == :dangerous
+  expect review_tagging_all_shut(plant, drawn_textbook).grade() == :dangerous
   expect_drawing_misleads(plant)
 
   // She needn't pick the drain that the textbook does, or shut a valve that leads nowhere.
@@ -117,35 +116,23 @@ test "a valve can't be worn if the textbook would have to drain the hose into it
   expect plant.with_worn(plant.actual.network.links.first_where(link => link.label == "V1")) is none
 }
 
-// She turns these in order, tags the others, and has the job judged.
-fn review_of(plant: Plant, turned: Str, tagged: Str = "") -> Review {
-  var job = Job.new(plant.actual.network)
-  for label in turned.words() {
-    job.turn(label)
-    job.stand_at(label)
-  }
-
-  for label in tagged.words() { job.toggle_tag(label) }
-  Review.of(job, plant.textbook)
-}
-
 // V1 and V3 are the two sources' own valves.
 test "shutting down the whole plant is the right answer only if an instructor makes it so" {
   plant = Plant.generate(:mechanic, 3)
-  review = review_of(plant, "V1 V3 D2", "V1 V3")
+  review = review_turning(plant, "V1 V3 D2", "V1 V3")
   expect review.grade() == :untidy and review.needlessly_dry == ["E1", "E2", "E4"]
   expect plant.actual.network.worn is none
 
   valve = plant.actual.network.links.first_where(link => link.label == "V2")
   chosen = plant.with_worn(valve) else panic("V2 can't be worn")
-  expect review_of(chosen, "V1 V3 D2", "V1 V3").grade() == :faultless
+  expect review_turning(chosen, "V1 V3 D2", "V1 V3").grade() == :faultless
 }
 
 // With V4 worn, mechanic's plant 5 would have every machine dry.
 test "another valve is worn in place of one that would leave every machine dry" {
   plant = Plant.generate(:mechanic, 5)
   expect plant.actual.network.is_worn("C2")
-  expect review_of(plant, "").still_to_do.map(move => move.label) == ["P1", "V4", "V5", "D4"]
+  expect review_turning(plant, "").still_to_do.map(move => move.label) == ["P1", "V4", "V5", "D4"]
 }
 
 test "a valve may be worn though only one machine keeps its supply" {
@@ -179,7 +166,7 @@ test "shutting only some of what the drawing calls for isn't safe either" {
 }
 
 test "a job that shuts farther valves may still miss an alteration" {
-  expect review_of(Plant.generate(:apprentice, 0), "V2 P1 D1", "V2 P1").grade() == :faultless
+  expect review_turning(Plant.generate(:apprentice, 0), "V2 P1 D1", "V2 P1").grade() == :faultless
 }
 
 // In plant 45, the drawing's V4 V5 D2 can't be done, since V5 is gone.
@@ -187,7 +174,7 @@ test "a number keeps its plant if no job from the drawing is safe" {
   plant = Plant.generate(:apprentice, 45)
   expect_drawing_misleads(plant)
   expect plant.corrections[0] == "Valve V5 in the valve pit was replaced by plain pipe."
-  expect review_of(plant, "P1 V4 D2", "P1 V4").grade() == :faultless
+  expect review_turning(plant, "P1 V4 D2", "P1 V4").grade() == :faultless
 }
 
 fn expect_no_need_of_sump(plant: Plant) {
@@ -227,7 +214,7 @@ test "the last number gives the same job as ever, at each level" {
     (Level.mechanic, "V2 V3 V4 V10 D2"),
     (Level.master, "P2 V1 V2 D2"),
   )
-  steps = review_of(Plant.generate(level, u32.max_value()), "").still_to_do
+  steps = review_turning(Plant.generate(level, u32.max_value()), "").still_to_do
   expect steps.map(move => move.label).join(" ") == labels
 }
 

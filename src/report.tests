@@ -1,8 +1,10 @@
 // In apprentice plant 0, the drawing says to shut V4 and open D1. V8 is on a forgotten bypass.
 import ./job { Job }
 import ./plant { Level }
+import ./trainee { job_after, turning }
 
-// Leaves out the corrections to the drawing, which always come last. No valve is worn.
+// No valve is worn, and she ends by standing at each of `seen`. Leaves out the corrections to the
+// drawing, which always come last.
 fn report_after(
   turned: Str,
   number: u32 = 0,
@@ -11,13 +13,8 @@ fn report_after(
   level: Level = :apprentice,
 ) -> Text {
   plant = Plant.generate(level, number).with_worn(none) else panic("it can't be done")
-  var job = Job.new(plant.actual.network)
-  for label in turned.words() {
-    job.turn(label)
-    job.stand_at(label)
-  }
-
-  for label in tagged.words() { job.toggle_tag(label) }
+  network = plant.actual.network
+  var job = job_after(network, turning(network, turned), :at_each_step, tagged)
   for label in seen.words() { job.stand_at(label) }
   all = sections(plant, job.water, Review.of(job, plant.textbook))
   all[..all.size - 1].map(section => "{section.heading}:\n{section.lines.join("\n")}").join("\n")

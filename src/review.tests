@@ -1,21 +1,10 @@
 import ./network { Link, Network, Outlet }
 import ./samples { Tangle, moves, two_source_line, with_worn }
 import ./textbook { textbook_for }
-
-// She ends by looking at each drain.
-fn job_after(network: Network, steps: [Move]) -> Job {
-  var job = Job.new(network)
-  for move in steps {
-    if job.water.open.has(move.label) != move.opens { job.turn(move.label) }
-  }
-
-  for drain in network.drains { job.stand_at(drain.label) }
-  job
-}
+import ./trainee { job_after }
 
 fn review_of(text: Str, tags: Str = "", network: Network = two_source_line()) -> Review {
-  var job = job_after(network, moves(text))
-  for label in tags.words() { job.toggle_tag(label) }
+  job = job_after(network, moves(text), :at_every_drain_last, tags)
   Review.of(job, textbook_for(network) else panic("each sample has a textbook job"))
 }
 
@@ -157,7 +146,7 @@ test "a valve that only feeds the drain has to be shut, but has no route to the 
 test "there's a route past whatever is still to be shut, if it feeds the hose" (tangle: Tangle) {
   network = tangle.network()
   textbook = textbook_for(network) else return
-  job = job_after(network, tangle.moves())
+  job = job_after(network, tangle.moves(), :at_every_drain_last)
   review = Review.of(job, textbook)
   to_shut = review.still_to_do.filter(move => not move.opens)
   for move in to_shut {
@@ -180,7 +169,7 @@ fn goes_past(network: Network, hazard: Hazard, label: Label) -> Bool {
 test "each valve or pump to shut is on a route or has a reason, and not both" (tangle: Tangle) {
   network = tangle.network()
   textbook = textbook_for(network) else return
-  job = job_after(network, tangle.moves())
+  job = job_after(network, tangle.moves(), :at_every_drain_last)
   review = Review.of(job, textbook)
   to_shut = review.still_to_do.filter(move => not move.opens and not move.label.starts_with("D"))
   unnamed =
@@ -191,7 +180,8 @@ test "each valve or pump to shut is on a route or has a reason, and not both" (t
 test "doing just what the reviews say, from the start, is faultless" (tangle: Tangle) {
   network = tangle.network()
   textbook = textbook_for(network) else return
-  var job = job_after(network, Review.of(Job.new(network), textbook).still_to_do)
+  var job =
+    job_after(network, Review.of(Job.new(network), textbook).still_to_do, :at_every_drain_last)
   for label in Review.of(job, textbook).untagged { job.toggle_tag(label) }
 
   // A hose that no source ever reached gets no steps, so no drain is open.
@@ -202,22 +192,26 @@ test "doing just what the reviews say, from the start, is faultless" (tangle: Ta
 test "the job is safe without all that's called needless, and needs the rest" (tangle: Tangle) {
   network = tangle.network()
   textbook = textbook_for(network) else return
-  job = job_after(network, tangle.moves())
+  job = job_after(network, tangle.moves(), :at_every_drain_last)
   review = Review.of(job, textbook)
   kept = (job.moves + review.still_to_do).filter(move => not review.needlessly_shut.has(move.label))
-  expect job_after(network, kept).water.is_hose_safe()
+  expect job_after(network, kept, :at_every_drain_last).water.is_hose_safe()
 
   for label in network.usual_lineup {
     if job.water.open.has(label) or review.needlessly_shut.has(label) { continue }
     if excuses.of(network).has(label) { continue }
-    expect not job_after(network, kept.filter(move => move.label != label)).water.is_hose_safe()
+    expect not job_after(
+      network,
+      kept.filter(move => move.label != label),
+      :at_every_drain_last,
+    ).water.is_hose_safe()
   }
 }
 
 test "shutting the drains that she's warned of spoils nothing" (tangle: Tangle) {
   network = tangle.network()
   textbook = textbook_for(network) else return
-  job = job_after(network, tangle.moves())
+  job = job_after(network, tangle.moves(), :at_every_drain_last)
   review = Review.of(job, textbook)
   shutting = (review.left_gushing + review.would_gush).map(drain => Move.shut(drain))
   var water = job.water.after(review.still_to_do + shutting)
@@ -231,6 +225,6 @@ test "shutting the drains that she's warned of spoils nothing" (tangle: Tangle) 
 test "the steps never shut the worn valve" (tangle: Tangle) {
   network = tangle.network()
   textbook = textbook_for(network) else return
-  review = Review.of(job_after(network, tangle.moves()), textbook)
+  review = Review.of(job_after(network, tangle.moves(), :at_every_drain_last), textbook)
   expect review.still_to_do.all(move => move.opens or not network.is_worn(move.label))
 }
