@@ -31,7 +31,7 @@ fn choose_plant(options: Options) -> Plant {
 
   number = options.plant else fail cli.invalid("pipes", "--worn needs a plant's number")
   plant = Plant.generate(options.level, number)
-  valve = plant.actual.network.links.first_where(link => link.label == label)
+  valve = plant.actual.network.valve(label)
   if valve is none and label != "none" {
     fail cli.invalid("pipes", "--worn has to be one of that plant's valves, or none")
   }

@@ -41,6 +41,8 @@ pub data Network {
 // The same plant with no worn valve. Where water can go in this, it's more than a trickle.
 pub fn Network.sound(self) -> Network { Network { ..self, worn: none } }
 
+pub fn Network.valve(self, label: Str) -> Link? { @links.first_where(link => link.label == label) }
+
 pub fn Network.is_worn(self, label: Str) -> Bool { @worn is some(link) and link.label == label }
 
 pub fn Network.is_valve_or_pump(self, label: Label) -> Bool {

@@ -113,7 +113,7 @@ test "whichever valve is worn, going by the textbook and then by the report is f
 // In plant 96, the only drain is just past V1, and would gush unless a step shut that.
 test "a valve can't be worn if the textbook would have to drain the hose into its trickle" {
   plant = Plant.generate(:apprentice, 96)
-  expect plant.with_worn(plant.actual.network.links.first_where(link => link.label == "V1")) is none
+  expect plant.with_worn(plant.actual.network.valve("V1")) is none
 }
 
 // V1 and V3 are the two sources' own valves.
@@ -123,7 +123,7 @@ test "shutting down the whole plant is the right answer only if an instructor ma
   expect review.grade() == :untidy and review.needlessly_dry == ["E1", "E2", "E4"]
   expect plant.actual.network.worn is none
 
-  valve = plant.actual.network.links.first_where(link => link.label == "V2")
+  valve = plant.actual.network.valve("V2")
   chosen = plant.with_worn(valve) else panic("V2 can't be worn")
   expect review_turning(chosen, "V1 V3 D2", "V1 V3").grade() == :faultless
 }

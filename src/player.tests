@@ -14,7 +14,7 @@ pub fn Player.new(number: u32, level: Level = :apprentice) -> Player {
 // She's in apprentice plant 0.
 pub fn Player.with_worn(label: Str) -> Player {
   plant = Plant.generate(:apprentice, 0)
-  worn = plant.actual.network.links.first_where(link => link.label == label)
+  worn = plant.actual.network.valve(label)
   Player.in_plant(plant.with_worn(worn) else panic("{label} can't be worn"))
 }
 
@@ -73,3 +73,6 @@ pub fn Player.work(edit self, labels: Str, keys: Str) -> ignorable Text {
 
   @press("")
 }
+
+// The same words on one line, wherever the screen has wrapped them.
+pub fn unwrapped(text: Str) -> Text { text.replace("\n", " ").words().list().join(" ") }

@@ -159,8 +159,7 @@ test "there's a route past whatever is still to be shut, if it feeds the hose" (
 }
 
 fn goes_past(network: Network, hazard: Hazard, label: Label) -> Bool {
-  valve = network.links.first_where(link => link.label == label)
-    else return hazard.cause == :source(label)
+  valve = network.valve(label) else return hazard.cause == :source(label)
   hazard.route.find(valve.from) is some(from)
     and hazard.route.find(valve.to) is some(to)
     and (from - to).abs() == 1

@@ -23,7 +23,7 @@ pub fn two_source_line() -> Network {
 }
 
 pub fn with_worn(network: Network, label: Str) -> Network {
-  Network { ..network, worn: network.links.first_where(link => link.label == label) }
+  Network { ..network, worn: network.valve(label) }
 }
 
 // "-V1 +D1" shuts V1 and then opens D1.

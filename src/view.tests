@@ -1,6 +1,6 @@
 // In apprentice plant 0, the drawing says to shut V4 and open D1. V8 is on a forgotten bypass.
 import ./finishing
-import ./player { Player }
+import ./player { Player, unwrapped }
 import ./textbook { textbook_for }
 
 test "she starts at the hose, and sees only that room" {
@@ -264,8 +264,6 @@ test "the verdict shows the routes on a map of the whole plant" {
   expect map.contains("Hose < L6 < L3 < L2 < L1 < M1.")
   expect map.contains("P━━━►━━━○━━━━━━━┻━━━┻━━━○") and map.contains("■───────○━")
 }
-
-fn unwrapped(text: Str) -> Text { text.replace("\n", " ").words().list().join(" ") }
 
 test "a long route under the map isn't cut off" {
   var player = Player.new(318, :mechanic)

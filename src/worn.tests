@@ -1,6 +1,6 @@
 // Plays apprentice plant 0 with a worn valve. V4 and V8 join the hose's pipe, which has D1, G1 and
 // G2, to the header between V2 and V3. C2 leads out of it, to V5.
-import ./player { Player }
+import ./player { Player, unwrapped }
 import ./report
 
 test "a trickle keeps the drain running and the gauge at zero, and the worn valve hisses" {
@@ -57,7 +57,7 @@ fn Player.hear_verdict(edit self) -> Text {
   @session.resize((120, 60))
   lines = @press("\r\r").lines().map(line => copy line)
   @press("\x1b")
-  lines[1..lines.size - 1].join(" ").words().list().join(" ")
+  unwrapped(lines[1..lines.size - 1].join("\n"))
 }
 
 test "a hose that a trickle reaches isn't safe, though it's at no pressure" {
