@@ -3,7 +3,7 @@ import ./building { Room }
 import ./grid { Direction, Spot }
 import ./job { Job, Tagged }
 import ./layout { pipe_name }
-import ./network { Label, Pipe }
+import ./network { Label, Outlet, Pipe }
 import ./piping { Fitting }
 import ./plant { Level, Plant }
 import ./review { Review }
@@ -120,11 +120,13 @@ pub fn App.turn(edit self) {
 
   @job.stand_at(fitting.label)
   @notice = match (fitting.kind, @job.water.open.has(fitting.label)) {
-    (:drain, true) if @job.water.pressurized.has(pipe) =>
-      "Water gushes out and doesn't stop. Something is feeding this pipe."
-    (:drain, true) if @job.water.fed().has(pipe) => "A trickle of water runs out, and doesn't stop."
-    (:drain, true) if had_pressure => "Water spurts out, slows to a drip, and stops."
-    (:drain, true) => "Nothing comes out."
+    (:drain, _) => match @job.water.state_of(Outlet { label: fitting.label, pipe }) {
+      :gushing => "Water gushes out and doesn't stop. Something is feeding this pipe."
+      :trickling => "A trickle of water runs out, and doesn't stop."
+      :dry if had_pressure => "Water spurts out, slows to a drip, and stops."
+      :dry => "Nothing comes out."
+      :shut => "You shut {fitting.title()}."
+    }
     (:pump(_), true) => "The pump starts."
     (:pump(_), false) => "The pump winds down."
     (_, true) => "You open {fitting.title()}."

@@ -2,7 +2,7 @@
 import ./grid { Spot }
 import ./job { Job }
 import ./layout { Layout, pipe_name }
-import ./network { Pipe }
+import ./network { Outlet, Pipe }
 import ./piping { Fitting }
 import ./water { Water }
 
@@ -49,18 +49,20 @@ fn introduce(layout: Layout, fitting: Fitting, at: Spot) -> Text {
 // A gauge can't tell trapped pressure from a live source, but an open drain can.
 fn condition(fitting: Fitting, water: Water, pipe: Pipe) -> Text {
   is_open = water.open.has(fitting.label)
-  is_supplied = water.supplied().has(pipe)
   match fitting.kind {
     :valve(_) => if is_open { "is open" } else { "is shut" }
     :one_way(outlet) => "lets water out only to the {outlet.name}"
-    :drain if not is_open => "is shut"
-    :drain if is_supplied => "is open and gushing"
-    :drain => if water.fed().has(pipe) { "is open and trickling" } else { "is open and dry" }
+    :drain => match water.state_of(Outlet { label: fitting.label, pipe }) {
+      :shut => "is shut"
+      :dry => "is open and dry"
+      :trickling => "is open and trickling"
+      :gushing => "is open and gushing"
+    }
     :gauge => if water.pressurized.has(pipe) { "reads 6.0 bar" } else { "reads 0.0 bar" }
     :hose => "is the one to be disconnected"
     :town_main | :roof_tank => "is a source that can't be turned off"
     :pump(_) => if is_open { "is running" } else { "is stopped" }
-    :machine(_) => if is_supplied { "has water" } else { "has lost its supply" }
+    :machine(_) => if water.supplied().has(pipe) { "has water" } else { "has lost its supply" }
   }
 }
 

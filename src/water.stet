@@ -237,19 +237,32 @@ pub fn Water.dry_machines(self) -> List<Label> {
   @network.machines.filter(machine => not supplied.has(machine.pipe)).map(machine => machine.label)
 }
 
+pub type DrainState = shut | dry | trickling | gushing
+
+pub fn Water.state_of(self, drain: Outlet) -> DrainState {
+  spec is_open = @open.has(drain.label)
+
+  claim (result is :shut) == not is_open
+  claim (result is :dry) == (is_open and not is_fed(@network, @open, drain.pipe))
+  claim (result is :gushing) == (is_open and is_supplied(@network, @open, drain.pipe))
+
+  proof sound_routes_carry_over(@network, @open)
+  if not @open.has(drain.label) { return :shut }
+  if not @fed().has(drain.pipe) { return :dry }
+  if @supplied().has(drain.pipe) { :gushing } else { :trickling }
+}
+
 // The open drains that a source supplies now.
 pub fn Water.gushing_drains(self) -> List<Label> {
   claim every label: Label { result.has(label) == @is_gushing(label) }
 
-  supplied = @supplied()
-  gushing = @network.drains.filter(drain => @open.has(drain.label) and supplied.has(drain.pipe))
+  gushing = @network.drains.filter(drain => @state_of(drain) is :gushing)
   gushing.map(drain => drain.label).sorted_by(label => label_order(label))
 }
 
 // Whether the worn valve's trickle is running out of an open drain.
 pub fn Water.is_any_drain_trickling(self) -> Bool {
-  trickled = @fed().difference(@supplied())
-  @network.drains.any(drain => @open.has(drain.label) and trickled.has(drain.pipe))
+  @network.drains.any(drain => @state_of(drain) is :trickling)
 }
 
 // The drains that the hose can empty through now, in order of their labels.

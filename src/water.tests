@@ -60,6 +60,16 @@ test "a trickle leaves a pipe at no pressure only while it can empty, and the ho
   expect draining.after(moves("-V1")).is_hose_safe()
 }
 
+test "a drain is shut, gushing, trickling or dry, by what reaches it" {
+  (text, state) = each(
+    ("", DrainState.shut),
+    ("+D2", DrainState.gushing),
+    ("+D2 -V2 -V3", DrainState.trickling),
+    ("+D2 -V2 -V3 -V1", DrainState.dry),
+  )
+  expect worn_after("V2", text).state_of(Outlet { label: "D2", pipe: 3 }) == state
+}
+
 test "a machine that only a trickle reaches has lost its supply" {
   expect worn_after("V1", "-V1").dry_machines() == ["E1"]
 }
