@@ -27,7 +27,7 @@ test "each line that she can follow on the floor is one pipe, with one name" {
 
     expect traced == app.plant.actual.pipes
     for arm, pipe in traced {
-      told = describe.spot(app.plant.actual, app.job, arm.spot)
+      told = describe.spot(app.plant.actual, app.job, arm.spot, columns: Size.largest())
       expect told.words().any(word => word.trim_chars(ascii_set(",.")) == pipe_name(pipe))
     }
   })
@@ -86,7 +86,7 @@ fn expect_true_pressure(declaration: Declaration) {
       else => continue
     }
 
-    told = describe.spot(app.plant.actual, app.job, symbol.spot)
+    told = describe.spot(app.plant.actual, app.job, symbol.spot, columns: Size.largest())
     hiss = if map.worn == symbol.label and not trickling.is_empty() { " It hisses." } else { "" }
     expect told.contains(" {symbol.label},") and told.ends_with(reading + hiss)
   }

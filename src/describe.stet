@@ -9,7 +9,7 @@ import ./water { Water }
 const hiss = "It hisses."
 
 // A worn valve's hiss goes on a second line if there's no room for it in `columns`.
-pub fn spot(layout: Layout, job: Job, at: Spot, columns: Size = Size.largest()) -> Text {
+pub fn spot(layout: Layout, job: Job, at: Spot, columns: Size) -> Text {
   fitting = layout.piping.fittings.get(at) else return pipework(layout, at)
   state = condition(fitting, job.water, layout.pipes_at(at)[0])
   tag = if job.tags.has(fitting.label) { " It's tagged." } else { "" }

@@ -5,6 +5,11 @@ import ./grid { Direction, Spot }
 import ./plant { Level, Plant }
 import ./view
 
+pub const untidy_headline = "SAFE. The hose comes off dry, but there are faults in the work."
+
+pub const faultless_headline =
+  "SAFE. The hose comes off dry, and nothing was shut off unnecessarily."
+
 pub data Player { app: App, session: ui.Session }
 
 pub fn Player.new(number: u32, level: Level = :apprentice) -> Player {

@@ -10,7 +10,7 @@ import ./water { Move, Water }
 
 pub data Section { heading: Text, lines: List<Text> }
 
-pub table headline(grade: Grade, hose_has_pressure: Bool = false) -> Str {
+pub table headline(grade: Grade, hose_has_pressure: Bool) -> Str {
   :dangerous | true  => "NOT SAFE. The hose is still under pressure."
   :dangerous | false => "NOT SAFE. Water is still reaching the hose."
   :untidy    | _     => "SAFE. The hose comes off dry, but there are faults in the work."
@@ -30,19 +30,26 @@ pub fn summary(review: Review) -> Text {
   "Hose < {pipes} < {cause}. Press Enter for the report."
 }
 
+const how_to_prove = "After your last valve or pump, check that an open drain for the hose is dry."
+
 pub fn sections(plant: Plant, water: Water, review: Review) -> List<Section> {
   routes = review.hazards.map(hazard => explain(plant, water, hazard))
   remarks: List<Section> = [
-    listing(plant, "Shut off unnecessarily", review.needlessly_shut),
+    Section { heading: "Shut off unnecessarily", lines: listing(plant, review.needlessly_shut) },
     Section { heading: "If you put any of that back", lines: warnings(plant, review) },
-    listing(plant, "Left without water unnecessarily", review.needlessly_dry),
-    listing(plant, "Not tagged, though turning it would let water into the hose", review.untagged),
-    listing(plant, "Left gushing", review.left_gushing),
-    advice(
-      review.lacks_proof,
-      "Not proved dead",
-      "After your last valve or pump, check that an open drain for the hose is dry.",
-    ),
+    Section {
+      heading: "Left without water unnecessarily",
+      lines: listing(plant, review.needlessly_dry),
+    },
+    Section {
+      heading: "Not tagged, though turning it would let water into the hose",
+      lines: listing(plant, review.untagged),
+    },
+    Section { heading: "Left gushing", lines: listing(plant, review.left_gushing) },
+    Section {
+      heading: "Not proved dead",
+      lines: if review.lacks_proof { [how_to_prove] } else { [] },
+    },
     Section {
       heading: "To make it safe",
       lines: review.still_to_do.map(move => instruction(plant, move, review.reasons)),
@@ -55,7 +62,7 @@ pub fn sections(plant: Plant, water: Water, review: Review) -> List<Section> {
 
 fn warnings(plant: Plant, review: Review) -> List<Text> {
   drains = review.would_gush.map(
-    drain => "{capitalized(locate(plant, drain))} would gush, so shut it first."
+    drain => "{capitalized(place_noting_undrawn(plant, drain))} would gush, so shut it first."
   )
   if not review.warns_of_pressure { return drains }
   ["Trapped pressure could get into the hose, so drain it again afterward."] + drains
@@ -66,12 +73,8 @@ fn wear(plant: Plant) -> List<Text> {
   ["{capitalized(place(plant, valve.label))} is worn, and passes a trickle."]
 }
 
-fn listing(plant: Plant, heading: Str, labels: [Label]) -> Section {
-  Section { heading, lines: labels.map(label => capitalized(locate(plant, label))) }
-}
-
-fn advice(applies: Bool, heading: Str, line: Str) -> Section {
-  Section { heading, lines: if applies { [copy line] } else { [] } }
+fn listing(plant: Plant, labels: [Label]) -> List<Text> {
+  labels.map(label => capitalized(place_noting_undrawn(plant, label)))
 }
 
 // There's a line for each pipe on the route, which says what lies behind it.
@@ -79,7 +82,7 @@ fn explain(plant: Plant, water: Water, hazard: Hazard) -> Section {
   (heading, ending) = match hazard.cause {
     :source(label) => (
       "From the hose to {plant.actual.piping.labeled(label).title()}",
-      "is fed by {locate(plant, label)}",
+      "is fed by {place_noting_undrawn(plant, label)}",
     )
     :trapped => (
       "From the hose to trapped pressure",
@@ -102,13 +105,13 @@ fn explain(plant: Plant, water: Water, hazard: Hazard) -> Section {
 
 fn passages(plant: Plant, water: Water, pipe: Pipe, upstream: Pipe) -> Text {
   valves = verdict.passages(water, pipe, upstream).map(label => {
-    locate(plant, label) + if water.network.is_worn(label) { " (worn)" } else { "" }
+    place_noting_undrawn(plant, label) + if water.network.is_worn(label) { " (worn)" } else { "" }
   })
 
   valves.join(", and by ")
 }
 
-fn locate(plant: Plant, label: Str) -> Text {
+fn place_noting_undrawn(plant: Plant, label: Str) -> Text {
   spot = plant.actual.piping.spot_of(label)
   fitting = plant.actual.piping.fittings[spot]
   remark = if plant.drawing.piping.fittings.get(spot) == fitting { "" } else { " (not drawn)" }
@@ -128,7 +131,7 @@ fn instruction(plant: Plant, move: Move, reasons: [Reason]) -> Text {
     (_, false) => "Shut"
   }
 
-  step = "{verb} {locate(plant, move.label)}"
+  step = "{verb} {place_noting_undrawn(plant, move.label)}"
   reason = reasons.first_where(reason => reason.to_shut == move.label) else return step
   fed = if reason.drain is some(drain) { "drain {drain}" } else { "the hose" }
   "{step}, or {reason.source} will feed {fed}"

@@ -2,8 +2,7 @@
 import random
 import ./network { Lineup }
 import ./plant { Level }
-import ./player { Player }
-import ./report
+import ./player { Player, faultless_headline }
 
 const nothing_left = "There's nothing to take back."
 
@@ -86,7 +85,7 @@ test "she can take back a turn after a verdict, but her dangerous call stays cou
   player.work("V4 V8 D1", " ")
   player.work("V4 V8", "t")
   screen = player.work("H1", "\r\r")
-  expect screen.contains(report.headline(:faultless))
+  expect screen.contains(faultless_headline)
   expect screen.contains("But you made 1 dangerous call before this one.")
 }
 

@@ -1,6 +1,6 @@
 // In apprentice plant 0, the drawing says to shut V4 and open D1. V8 is on a forgotten bypass.
 import ./finishing
-import ./player { Player, unwrapped }
+import ./player { Player, faultless_headline, untidy_headline, unwrapped }
 import ./textbook { textbook_for }
 
 test "she starts at the hose, and sees only that room" {
@@ -150,7 +150,7 @@ test "she can go back and mend a dangerous job, but it's remembered" {
   player.work("V8", " t")
   player.walk_to("D1")
   screen = player.work("H1", "\r\r")
-  expect screen.contains(report.headline(:faultless)) and screen.contains("1 dangerous call")
+  expect screen.contains(faultless_headline) and screen.contains("1 dangerous call")
 }
 
 // Goes back to work after a verdict, does the job properly, and returns the report.
@@ -191,10 +191,10 @@ test "her first declaration after a restart is counted" {
 test "a tag that she hangs after a verdict counts toward the next one" {
   var player = Player.new(0)
   player.work("V4 V8 D1", " ")
-  expect player.work("H1", "\r").contains(report.headline(:untidy))
+  expect player.work("H1", "\r").contains(untidy_headline)
   player.press("\x1b")
   player.work("V4 V8", "t")
-  expect player.work("H1", "\r").contains(report.headline(:faultless))
+  expect player.work("H1", "\r").contains(faultless_headline)
 }
 
 test "a safe job with faults is told so, and what they are" {
@@ -210,14 +210,14 @@ test "a drain left gushing is a fault until she shuts it, but isn't a dangerous 
   player.work("V4 V8", " t")
   player.work("D1 D2", " ")
   flooded = player.work("H1", "\r\r")
-  expect flooded.contains(report.headline(:untidy))
+  expect flooded.contains(untidy_headline)
   expect unwrapped(flooded)
     .contains("in the work. Left gushing Drain D2 in the meter room What the drawing didn't show")
 
   player.press("\x1b")
   player.work("D2", " ")
   mended = player.work("H1", "\r\r")
-  expect mended.contains(report.headline(:faultless)) and not mended.contains("dangerous call")
+  expect mended.contains(faultless_headline) and not mended.contains("dangerous call")
 }
 
 test "turning a valve undoes her proof, and the hose's gauge can give her another" {
@@ -229,7 +229,7 @@ test "turning a valve undoes her proof, and the hose's gauge can give her anothe
   player.press("\x1b")
   expect player.walk_to("G2").contains("reads 0.0 bar")
   mended = player.work("H1", "\r\r")
-  expect mended.contains(report.headline(:faultless)) and not mended.contains("dangerous call")
+  expect mended.contains(faultless_headline) and not mended.contains("dangerous call")
 }
 
 const only_unproved = "SAFE. The hose comes off dry, but there are faults in the work. Not proved dead After your last valve or pump, check that an open drain for the hose is dry. What the drawing didn't show"
@@ -242,7 +242,7 @@ test "passing a dry drain is proof, and nothing tells her so" {
   expect player.app.job.is_proved_dead and player.app.notice == ""
   player.walk_to("V8")
   expect player.walk_to("D1") == first_sight
-  expect player.work("H1", "\r").contains(report.headline(:faultless))
+  expect player.work("H1", "\r").contains(faultless_headline)
 }
 
 test "pointing at a dry drain on the verdict's map isn't proof" {
@@ -398,5 +398,5 @@ test "a plant of each level can be finished faultlessly from the keyboard" {
     if not player.app.job.tags.has(move.label) { player.work(move.label, "t") }
   }
 
-  expect player.work("H1", "\r").contains(report.headline(:faultless))
+  expect player.work("H1", "\r").contains(faultless_headline)
 }

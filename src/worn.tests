@@ -1,7 +1,6 @@
 // Plays apprentice plant 0 with a worn valve. V4 and V8 join the hose's pipe, which has D1, G1 and
 // G2, to the header between V2 and V3. C2 leads out of it, to V5.
-import ./player { Player, unwrapped }
-import ./report
+import ./player { Player, faultless_headline, untidy_headline, unwrapped }
 
 test "a trickle keeps the drain running and the gauge at zero, and the worn valve hisses" {
   var player = Player.with_worn("V4")
@@ -96,11 +95,11 @@ test "a gauge proves nothing while the drain is open, and the dry drain does" {
   player.work("V2 V3", " t")
   expect player.walk_to("G1").contains("reads 0.0 bar")
   expect player.hear_verdict().starts_with(
-    "{report.headline(:untidy)} Not proved dead After your last valve or pump, check that an open drain for the hose is dry. What the drawing"
+    "{untidy_headline} Not proved dead After your last valve or pump, check that an open drain for the hose is dry. What the drawing"
   )
 
   expect player.walk_to("D1").contains("is open and dry")
-  expect player.hear_verdict().starts_with("{report.headline(:faultless)} What the drawing")
+  expect player.hear_verdict().starts_with("{faultless_headline} What the drawing")
 }
 
 test "a missing tag would let water in, though the gauge may stay at zero" {
@@ -130,7 +129,7 @@ test "a worn one-way valve has to be backed up" {
   player.work("V4 V5 V8", "t")
   player.walk_to("D1")
   expect player.hear_verdict().starts_with(
-    "{report.headline(:faultless)} But you made 1 dangerous call before this one. What the drawing"
+    "{faultless_headline} But you made 1 dangerous call before this one. What the drawing"
   )
 }
 
