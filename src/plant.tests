@@ -36,12 +36,21 @@ fn expect_fair(plant: Plant) {
   expect plant.textbook.all(move => plant.actual.piping.labeled(move.label).can_be_turned())
   expect review_tagging_all_shut(plant, plant.textbook).grade() == :faultless
   expect_no_need_of_sump(plant)
+  expect_jobs_from_the_drawing_fail(plant)
 
   drawn_textbook = textbook_for(plant.drawing.network) else panic("the drawing has no textbook job")
-  expect review_tagging_all_shut(plant, drawn_textbook).grade() == :dangerous
-  expect_drawing_misleads(plant)
+  expect_whole_job_is_graded_dangerous(plant, drawn_textbook)
+  expect_each_drawn_drain_fails(plant, drawn_textbook)
+}
 
-  // She needn't pick the drain that the textbook does, or shut a valve that leads nowhere.
+// The other checks of the drawing look only at the water, and this one has the job judged.
+fn expect_whole_job_is_graded_dangerous(plant: Plant, drawn_textbook: [Move]) {
+  expect review_tagging_all_shut(plant, drawn_textbook).grade() == :dangerous
+}
+
+// She needn't pick the drain that the textbook does, or shut a valve that leads nowhere. Unlike
+// `jobs_from_the_drawing`, these jobs may open a cross-tie on the way to the drain.
+fn expect_each_drawn_drain_fails(plant: Plant, drawn_textbook: [Move]) {
   as_drawn = Water.new(plant.drawing.network)
   for drain in plant.drawing.network.drains {
     steps = drawn_textbook[..drawn_textbook.size - 1] + [Move.open(drain.label)]
@@ -155,14 +164,15 @@ fn jobs_from_the_drawing(plant: Plant) -> List<List<Move>> {
   jobs
 }
 
-fn expect_drawing_misleads(plant: Plant) {
+// Of the checks of the drawing, only this one tries every choice of its valves and drains.
+fn expect_jobs_from_the_drawing_fail(plant: Plant) {
   start = Water.new(plant.actual.network)
   for steps in jobs_from_the_drawing(plant) { expect not start.after(steps).is_hose_safe() }
 }
 
 // These numbers' first choices of plant can be done by leaving out one of the drawing's valves.
 test "shutting only some of what the drawing calls for isn't safe either" {
-  expect_drawing_misleads(Plant.generate(:apprentice, each(13, 55)))
+  expect_jobs_from_the_drawing_fail(Plant.generate(:apprentice, each(13, 55)))
 }
 
 test "a job that shuts farther valves may still miss an alteration" {
@@ -172,7 +182,7 @@ test "a job that shuts farther valves may still miss an alteration" {
 // In plant 45, the drawing's V4 V5 D2 can't be done, since V5 is gone.
 test "a number keeps its plant if no job from the drawing is safe" {
   plant = Plant.generate(:apprentice, 45)
-  expect_drawing_misleads(plant)
+  expect_jobs_from_the_drawing_fail(plant)
   expect plant.corrections[0] == "Valve V5 in the valve pit was replaced by plain pipe."
   expect review_turning(plant, "P1 V4 D2", "P1 V4").grade() == :faultless
 }

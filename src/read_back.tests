@@ -276,14 +276,14 @@ test "turning what has no tag does to the hose what the report says that it woul
   for_each_report(desk => {
     section =
       desk.sections.first_where(section => section.heading.starts_with("Not tagged")) else return
+
+    // It promises only water, since a trickle needn't bring any pressure.
+    expect section.heading == "Not tagged, though turning it would let water into the hose"
     for label in desk.listed("Not tagged") {
       var app = desk.declaration.app
       turn(edit app, label)
       now = declare(app, desk.declaration.pressurized)
-
-      // A trickle is water, but needn't bring any pressure.
-      promises_pressure = section.heading.contains("pressur")
-      expect now.is_dangerous() and (now.pressurized.has(now.map.hose()) or not promises_pressure)
+      expect now.is_dangerous()
     }
   })
 }
