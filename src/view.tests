@@ -9,6 +9,16 @@ test "she starts at the hose, and sees only that room" {
   expect screen.contains("@H") and screen.contains("Hose H1") and not screen.contains("V4")
 }
 
+test "the worked job in README.md goes as it says" {
+  var player = Player.new(0)
+  expect player.press("lljjlll t").contains("You hang a tag on valve V4.")
+  expect player.press("lllkkkh ")
+    .contains("Water gushes out and doesn't stop. Something is feeding this pipe.")
+  expect player.press("hj t").contains("You hang a tag on valve V8.")
+  expect player.press("lk").contains("Drain D1, on L6, is open and dry.")
+  expect player.press("ljjjhhhhhhkkhh\r").contains(faultless_headline)
+}
+
 test "the arrows and the letters walk the same way" {
   var by_arrows = Player.new(0), by_letters = Player.new(0)
   for (arrow, letter) in [("\x1b[A", "k"), ("\x1b[C", "l"), ("\x1b[B", "j"), ("\x1b[D", "h")] {
