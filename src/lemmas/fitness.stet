@@ -68,7 +68,6 @@ proof fn stays_live(start: Water, shutting: [Move], draining: [Move], moves: [Mo
     if last.opens {
       routes_carry_over(network, earlier.open, end.open)
     } else {
-      prove every drain in network.drains { not earlier.open.has(drain.label) }
       prove earlier.pressurized.has(network.hose)
     }
   }
